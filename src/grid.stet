@@ -1,0 +1,29 @@
+// The parties' price grid, in which the value per carat jumps at certain weights.
+import ./amounts { Price, Weight, WeightLimit }
+
+// A band starts at its own weight, and ends just below the next band's.
+pub data Band { from: WeightLimit, per_carat: Price }
+
+// Starting at 0 gives a price to a stone that turns out lighter than anyone expected.
+pub type Bands = List<Band>
+  where starts_at_zero_and_rises(it), "must start from 0 carats and rise in weight"
+
+fn starts_at_zero_and_rises(bands: [Band]) -> Bool {
+  bands.size > 0
+    and bands[0].from == 0
+    and every i in 1..bands.size { bands[i - 1].from < bands[i].from }
+}
+
+// The bands for each treatment, under whatever name the parties give it.
+pub type Grid = Map<Text, Bands>
+
+pub fn per_carat(bands: Bands, weight: Weight) -> Price {
+  // The rate is that of the band that the weight falls in.
+  claim any i in 0..bands.size {
+    result == bands[i].per_carat
+      and bands[i].from <= weight
+      and (i + 1 == bands.size or weight < bands[i + 1].from)
+  }
+
+  bands[bands.partition_point(band => band.from <= weight) - 1].per_carat
+}
