@@ -1,0 +1,36 @@
+// What the seller says of a stone, what the laboratory finds, and which of the two counts.
+import ./amounts { Weight, WeightLimit }
+
+pub type Name = Text where not it.is_blank(), "can't be blank"
+
+pub data Stone { id: Name, weight: Weight, treatment: Name }
+
+// Whatever a report leaves out stands as the seller described it.
+pub data Finding {
+  weight: Weight? = none,
+  treatment: Name? = none,
+  matches_set: Bool = true,  // The laboratory's verdict on color, cut and the like.
+}
+
+// The laboratory's reports, by stone id. A stone that wasn't tested has none.
+pub type Findings = Map<Text, Finding>
+
+// Returns the stone as it's priced and matched from here on. Nothing else reads a finding's weight,
+// so a difference within the tolerance can't cross a price jump or break a set.
+pub fn Stone.regraded(self, finding: Finding, tolerance: WeightLimit) -> Stone {
+  claim result.id == @id
+  claim result.treatment == (finding.treatment else @treatment)
+  claim if finding.weight is some(found)
+      and not @weight - tolerance <= found <= @weight + tolerance {
+    result.weight == found
+  } else {
+    result.weight == @weight
+  }
+
+  found = finding.weight else @weight
+  Stone {
+    id: @id,
+    weight: if (found - @weight).abs() <= tolerance { @weight } else { found },
+    treatment: finding.treatment else @treatment,
+  }
+}
