@@ -1,5 +1,7 @@
 // The parties' price grid, in which the value per carat jumps at certain weights.
-import ./amounts { Price, Weight, WeightLimit }
+import ./amounts { Percent, Price, Value, Weight, WeightLimit }
+import ./problems { Problem }
+import ./stones { Stone }
 
 // A band starts at its own weight, and ends just below the next band's.
 pub data Band { from: WeightLimit, per_carat: Price }
@@ -17,7 +19,7 @@ fn starts_at_zero_and_rises(bands: [Band]) -> Bool {
 // The bands for each treatment, under whatever name the parties give it.
 pub type Grid = Map<Text, Bands>
 
-pub fn per_carat(bands: Bands, weight: Weight) -> Price {
+fn per_carat(bands: Bands, weight: Weight) -> Price {
   // The rate is that of the band that the weight falls in.
   claim any i in 0..bands.size {
     result == bands[i].per_carat
@@ -26,4 +28,25 @@ pub fn per_carat(bands: Bands, weight: Weight) -> Price {
   }
 
   bands[bands.partition_point(band => band.from <= weight) - 1].per_carat
+}
+
+pub fn rate(grid: Grid, stone: Stone) -> Price {
+  bands = grid.get(stone.treatment) else fail Problem.unknown_treatment(stone.id, stone.treatment)
+  per_carat(bands, stone.weight)
+}
+
+// The whole weight is priced at its band's rate, and the premium goes on top.
+pub fn appraise(grid: Grid, stone: Stone, premium: Percent) -> Value {
+  claim if succeeds {
+    result >= 0
+      and result.units == stone.weight.units * rate(grid, stone).units * (100_00 + premium.units)
+  }
+
+  exact_value(stone.weight, rate(grid, stone), premium) else fail Problem.too_large(stone.id)
+}
+
+fn exact_value(weight: Weight, rate_per_carat: Price, premium: Percent) -> Value? {
+  plain_units = try weight.units.checked_mul(rate_per_carat.units)
+  percent = try premium.checked_add(100)
+  Value.units(try plain_units.checked_mul(percent.units))
 }

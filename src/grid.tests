@@ -1,3 +1,5 @@
+import ./samples { sample_grid, stone }
+
 fn bands_from(weights: [WeightLimit]) -> Bands? {
   Bands.of(weights.map(from => Band { from, per_carat: 100 }))
 }
@@ -23,4 +25,16 @@ test "bands give every weight exactly one rate" {
   expect bands_from([0.5, 1]) is none
   expect bands_from([0, 1, 1]) is none
   expect bands_from([0, 2, 1]) is none
+}
+
+test "a value is the weight times the rate, plus the premium, with no rounding" {
+  expect appraise(sample_grid(), stone("A", 2.5), premium: 0) == 5000
+  expect appraise(sample_grid(), stone("A", 2.5, "heated"), premium: 0) == 1500
+  expect appraise(sample_grid(), stone("A", 0.001), premium: 0.01) == 0.50005
+}
+
+test "a stone that can't be valued is refused" {
+  expect appraise(sample_grid(), stone("A", 1, "Heated"), 0) fails :unknown_treatment("A", "Heated")
+  expect appraise(sample_grid(), stone("A", 4_600_000), 0) == 9_200_000_000
+  expect appraise(sample_grid(), stone("A", 4_700_000), 0) fails :too_large("A")
 }

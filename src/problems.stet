@@ -1,0 +1,23 @@
+// The reasons for refusing a deal. In each case, going on would mean guessing at someone's money.
+import ./matching { Breach }
+
+pub type Problem =
+  | no_stones
+  | repeated_name(Text)
+  | unknown_treatment(stone: Text, treatment: Text)
+  | unmatched_as_described(set: Text, breach: Breach)
+  | too_large(Text)
+
+pub Problem is Shown {
+  fn text(self) -> Text {
+    match self {
+      :no_stones => "the parcel has no stones"
+      :repeated_name(name) => "more than one stone or set is called \"{name}\""
+      :unknown_treatment(stone, treatment) =>
+        "the grid has no prices for \"{treatment}\", the treatment of \"{stone}\""
+      :unmatched_as_described(set, breach) =>
+        "the set \"{set}\" doesn't match even as the seller describes it: {breach.message}"
+      :too_large(name) => "the value of \"{name}\" is too large to work out exactly"
+    }
+  }
+}
