@@ -1,6 +1,8 @@
 // Samples that the tests of several modules share.
-import ./amounts { Weight }
+import ./amounts { Price, Weight }
+import ./deal { Deal, MatchedSet }
 import ./grid { Band, Grid }
+import ./matching { Terms }
 import ./stones { Name, Stone }
 
 pub fn sample_grid() -> Grid {
@@ -17,4 +19,22 @@ pub fn sample_grid() -> Grid {
 
 pub fn stone(id: Name, weight: Weight, treatment: Name = "unheated") -> Stone {
   Stone { id, weight, treatment }
+}
+
+// The grid values A at 4,000, B at 900, C at 2,700, and L and R at 1,200 each, or 10,000 in all.
+pub fn sample_deal(price: Price = 8000) -> Deal {
+  Deal {
+    price,
+    weight_tolerance: 0.02,
+    grid: sample_grid(),
+    singles: [stone("A", 2), stone("B", 1.5, "heated"), stone("C", 4.5, "heated")],
+    sets: [
+      MatchedSet {
+        name: "pair",
+        premium_percent: 20,
+        terms: Terms { max_spread: 0.03, min_weight: 1 },
+        stones: [stone("L", 1), stone("R", 1)],
+      },
+    ],
+  }
 }

@@ -1,0 +1,58 @@
+// What the parties agreed before the stones went to the laboratory.
+import ./amounts { Percent, Price, WeightLimit }
+import ./grid { Grid }
+import ./matching { Terms }
+import ./problems { Problem }
+import ./stones { Name, Stone }
+
+// A set holds its members, so no stone can be in two sets.
+pub data Deal {
+  price: Price,
+  weight_tolerance: WeightLimit,
+  grid: Grid,
+  singles: List<Stone> = [],
+  sets: List<MatchedSet> = [],
+}
+
+pub data MatchedSet { name: Name, premium_percent: Percent, terms: Terms, stones: Members }
+pub type Members = List<Stone> where it.size >= 2, "must have at least two stones"
+
+// A single stone or a whole set: the stones that stay or go back together.
+pub data Lot { name: Name, stones: List<Stone>, premium: Percent, terms: Terms? }
+
+// The singles come first, and then the sets.
+pub fn Deal.lots(self) -> List<Lot> {
+  @singles.map(stone => Lot { name: stone.id, stones: [stone], premium: 0, terms: none })
+    + @sets.map(set => Lot {
+      name: set.name,
+      stones: set.stones,
+      premium: set.premium_percent,
+      terms: set.terms,
+    })
+}
+
+pub fn Deal.validate(self) {
+  claim if succeeds {
+    every set in @sets { set.terms.are_met_by(set.stones) }
+  }
+
+  if @singles.is_empty() and @sets.is_empty() { fail Problem.no_stones }
+
+  var names = Set<Text>()
+  for stone in @singles { reserve(edit names, stone.id) }
+  for set in @sets {
+    reserve(edit names, set.name)
+    for stone in set.stones { reserve(edit names, stone.id) }
+  }
+
+  // Such a set would lose its premium though the laboratory agreed with every word of the seller's.
+  for set in @sets {
+    if set.terms.breach(set.stones) is some(breach) {
+      fail Problem.unmatched_as_described(set.name, breach)
+    }
+  }
+}
+
+fn reserve(edit names: Set<Text>, name: Str) {
+  if not names.add(name) { fail Problem.repeated_name(name) }
+}
