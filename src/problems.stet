@@ -6,6 +6,7 @@ pub type Problem =
   | repeated_name(Text)
   | unknown_treatment(stone: Text, treatment: Text)
   | unmatched_as_described(set: Text, breach: Breach)
+  | worthless_as_described(stone: Text)
   | too_large(Text)
 
 pub Problem is Shown {
@@ -17,6 +18,8 @@ pub Problem is Shown {
         "the grid has no prices for \"{treatment}\", the treatment of \"{stone}\""
       :unmatched_as_described(set, breach) =>
         "the set \"{set}\" doesn't match even as the seller describes it: {breach.message}"
+      :worthless_as_described(stone) =>
+        "the grid gives \"{stone}\" no value as described, so it has no share to adjust"
       :too_large(name) => "the value of \"{name}\" is too large to work out exactly"
     }
   }
