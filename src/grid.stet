@@ -30,7 +30,24 @@ fn per_carat(bands: Bands, weight: Weight) -> Price {
   bands[bands.partition_point(band => band.from <= weight) - 1].per_carat
 }
 
+// The rate in cents, found as a person would: in the last band that the stone's weight reaches.
+pub spec fn listed_rate(grid: Grid, treatment: Str, weight: Weight) -> Int {
+  bands = grid.get(treatment) else return 0
+  reached = bands.find_last_where(band => band.from <= weight) else return 0
+  bands[reached].per_carat.units
+}
+
+// This is in a Value's units.
+pub spec fn listed_value(grid: Grid, stone: Stone, premium: Percent) -> Int {
+  stone.weight.units * listed_rate(grid, stone.treatment, stone.weight) * (100_00 + premium.units)
+}
+
 pub fn rate(grid: Grid, stone: Stone) -> Price {
+  claim succeeds == grid.has(stone.treatment)
+  claim if succeeds {
+    result.units == listed_rate(grid, stone.treatment, stone.weight)
+  }
+
   bands = grid.get(stone.treatment) else fail Problem.unknown_treatment(stone.id, stone.treatment)
   per_carat(bands, stone.weight)
 }
@@ -38,8 +55,7 @@ pub fn rate(grid: Grid, stone: Stone) -> Price {
 // The whole weight is priced at its band's rate, and the premium goes on top.
 pub fn appraise(grid: Grid, stone: Stone, premium: Percent) -> Value {
   claim if succeeds {
-    result >= 0
-      and result.units == stone.weight.units * rate(grid, stone).units * (100_00 + premium.units)
+    result >= 0 and result.units == listed_value(grid, stone, premium)
   }
 
   exact_value(stone.weight, rate(grid, stone), premium) else fail Problem.too_large(stone.id)

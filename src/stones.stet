@@ -18,14 +18,7 @@ pub type Findings = Map<Text, Finding>
 // Returns the stone as it's priced and matched from here on. Nothing else reads a finding's weight,
 // so a difference within the tolerance can't cross a price jump or break a set.
 pub fn Stone.regraded(self, finding: Finding, tolerance: WeightLimit) -> Stone {
-  claim result.id == @id
-  claim result.treatment == (finding.treatment else @treatment)
-  claim if finding.weight is some(found)
-      and not @weight - tolerance <= found <= @weight + tolerance {
-    result.weight == found
-  } else {
-    result.weight == @weight
-  }
+  claim result.is_regrading_of(self, finding, tolerance)
 
   found = finding.weight else @weight
   Stone {
@@ -33,4 +26,25 @@ pub fn Stone.regraded(self, finding: Finding, tolerance: WeightLimit) -> Stone {
     weight: if (found - @weight).abs() <= tolerance { @weight } else { found },
     treatment: finding.treatment else @treatment,
   }
+}
+
+pub spec fn Stone.is_regrading_of(
+  self,
+  described: Stone,
+  finding: Finding,
+  tolerance: WeightLimit,
+) -> Bool {
+  found = finding.weight else described.weight
+  is_tolerated = described.weight - tolerance <= found <= described.weight + tolerance
+  @id == described.id
+    and @treatment == (finding.treatment else described.treatment)
+    and @weight == if is_tolerated { described.weight } else { found }
+}
+
+// True if the stone has no report, or one that differs only in weight, and within the tolerance.
+pub spec fn Stone.is_as_described(self, findings: Findings, tolerance: WeightLimit) -> Bool {
+  finding = findings.get(@id) else return true
+  finding.matches_set
+    and (finding.treatment is none or finding.treatment == @treatment)
+    and @weight - tolerance <= (finding.weight else @weight) <= @weight + tolerance
 }

@@ -1,0 +1,137 @@
+// Revalues one lot in the light of the laboratory's findings.
+import ./amounts { Money, Percent, Value }
+import ./deal { Deal, Lot }
+import ./grid { Grid, appraise, listed_value }
+import ./matching { Breach }
+import ./problems { Problem }
+import ./stones { Finding, Findings, Stone }
+
+pub type Standing = single | matched | broken(Breach)
+
+pub data RevaluedLot { name: Text, standing: Standing, stones: List<RevaluedStone> }
+
+pub data RevaluedStone {
+  described: Stone,
+  regraded: Stone,
+  is_tested: Bool,
+  described_value: Value,
+  regraded_value: Value,
+  share: Money,
+  revised_share: Money,
+}
+
+pub fn revalue(deal: Deal, findings: Findings, lot: Lot, shares: [Money]) -> RevaluedLot {
+  require shares.size == lot.stones.size, every share in shares { share >= 0 }
+
+  claim if succeeds { result.stones.map(stone => stone.described) == lot.stones }
+  claim if succeeds { result.stones.map(stone => stone.share) == shares }
+  claim if succeeds {
+    every stone in result.stones { stone.share >= 0 and stone.revised_share >= 0 }
+  }
+
+  claim if succeeds { result.is_regraded_by(deal, findings) }
+  claim if succeeds { result.has_earned_its_standing(lot, findings) }
+  claim if succeeds { result.is_priced_by_its_standing(lot, deal.grid) }
+  claim if succeeds { result.spares_stones_as_described(deal, findings, lot) }
+
+  regraded =
+    lot.stones.map(stone => stone.regraded(finding_for(stone, findings), deal.weight_tolerance))
+  standing = standing_of(lot, regraded, findings)
+  kept_premium: Percent = if standing is :matched { lot.premium } else { 0 }
+
+  var revalued = List<RevaluedStone>()
+  for i, described in lot.stones {
+    invariant revalued.map(stone => stone.regraded) == regraded[..i]
+    invariant revalued.map(stone => stone.described) == lot.stones[..i]
+    invariant every stone in revalued { stone.is_scaled(deal.grid, lot.premium, kept_premium) }
+    invariant every stone in revalued {
+      if stone.regraded == stone.described and kept_premium == lot.premium { stone.is_unchanged() }
+    }
+
+    described_value = appraise(deal.grid, described, lot.premium)
+    regraded_value = appraise(deal.grid, regraded[i], kept_premium)
+
+    // Scaling the share keeps whatever discount or markup the parcel's price had on the grid.
+    revised_share = shares[i].mul_div_decimal(regraded_value, described_value, :half_even)
+      else fail Problem.too_large(described.id)
+
+    revalued.push(RevaluedStone {
+      described,
+      regraded: regraded[i],
+      is_tested: findings.has(described.id),
+      described_value,
+      regraded_value,
+      share: shares[i],
+      revised_share,
+    })
+  }
+
+  RevaluedLot { name: lot.name, standing, stones: revalued }
+}
+
+fn finding_for(stone: Stone, findings: Findings) -> Finding {
+  findings.get(stone.id) else Finding {}
+}
+
+fn standing_of(lot: Lot, regraded: [Stone], findings: Findings) -> Standing {
+  terms = lot.terms else return :single
+  if lot.stones.any(stone => not finding_for(stone, findings).matches_set) {
+    return :broken(:lab_verdict)
+  }
+
+  if terms.breach(regraded) is some(breach) { :broken(breach) } else { :matched }
+}
+
+// Each stone is regraded by its own report, and one with no report stands as described.
+pub spec fn RevaluedLot.is_regraded_by(self, deal: Deal, findings: Findings) -> Bool {
+  every stone in @stones {
+    if findings.get(stone.described.id) is some(finding) {
+      stone.regraded.is_regrading_of(stone.described, finding, deal.weight_tolerance)
+    } else {
+      stone.regraded == stone.described
+    }
+  }
+}
+
+// A set is matched exactly while its members meet the terms and the laboratory rejects none.
+pub spec fn RevaluedLot.has_earned_its_standing(self, lot: Lot, findings: Findings) -> Bool {
+  terms = lot.terms else return @standing is :single
+  is_matched = terms.are_met_by(@stones.map(stone => stone.regraded))
+    and every stone in lot.stones { findings.get(stone.id)?.matches_set != false }
+  if is_matched { @standing is :matched } else { @standing is :broken(_) }
+}
+
+// Every member's revised share has the premium while the set is matched, and none has it otherwise.
+pub spec fn RevaluedLot.is_priced_by_its_standing(self, lot: Lot, grid: Grid) -> Bool {
+  every stone in @stones {
+    stone.is_scaled(grid, lot.premium, if @standing is :matched { lot.premium } else { 0 })
+  }
+}
+
+// A stone that's as described keeps its share, unless its own set loses a premium.
+pub spec fn RevaluedLot.spares_stones_as_described(
+  self,
+  deal: Deal,
+  findings: Findings,
+  lot: Lot,
+) -> Bool {
+  every stone in @stones {
+    if stone.described.is_as_described(findings, deal.weight_tolerance)
+        and (@standing is :matched or lot.premium == 0) {
+      stone.is_unchanged()
+    }
+  }
+}
+
+// The share has moved in proportion to the stone's value on the grid, to the nearest cent.
+spec fn RevaluedStone.is_scaled(self, grid: Grid, premium: Percent, kept_premium: Percent) -> Bool {
+  error = @revised_share.units * @described_value.units - @share.units * @regraded_value.units
+  @described_value.units == listed_value(grid, @described, premium)
+    and @regraded_value.units == listed_value(grid, @regraded, kept_premium)
+    and @described_value > 0
+    and 2 * error.abs() <= @described_value.units
+}
+
+pub spec fn RevaluedStone.is_unchanged(self) -> Bool {
+  @regraded == @described and @regraded_value == @described_value and @revised_share == @share
+}
