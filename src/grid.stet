@@ -61,6 +61,13 @@ pub fn appraise(grid: Grid, stone: Stone, premium: Percent) -> Value {
   exact_value(stone.weight, rate(grid, stone), premium) else fail Problem.too_large(stone.id)
 }
 
+// Shares are in proportion to this value, and are later divided by it, so it can't be 0.
+pub fn appraise_as_described(grid: Grid, stone: Stone, premium: Percent) -> Value {
+  value = appraise(grid, stone, premium)
+  if value == 0 { fail Problem.worthless_as_described(stone.id) }
+  value
+}
+
 fn exact_value(weight: Weight, rate_per_carat: Price, premium: Percent) -> Value? {
   plain_units = try weight.units.checked_mul(rate_per_carat.units)
   percent = try premium.checked_add(100)

@@ -1,7 +1,7 @@
 // Revalues one lot in the light of the laboratory's findings.
 import ./amounts { Money, Percent, Value }
 import ./deal { Deal, Lot }
-import ./grid { Grid, appraise, listed_value }
+import ./grid { Grid, appraise, appraise_as_described, listed_value }
 import ./matching { Breach }
 import ./problems { Problem }
 import ./stones { Finding, Findings, Stone }
@@ -48,7 +48,7 @@ pub fn revalue(deal: Deal, findings: Findings, lot: Lot, shares: [Money]) -> Rev
       if stone.regraded == stone.described and kept_premium == lot.premium { stone.is_unchanged() }
     }
 
-    described_value = appraise(deal.grid, described, lot.premium)
+    described_value = appraise_as_described(deal.grid, described, lot.premium)
     regraded_value = appraise(deal.grid, regraded[i], kept_premium)
 
     // Scaling the share keeps whatever discount or markup the parcel's price had on the grid.

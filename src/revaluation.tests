@@ -57,3 +57,10 @@ test "the laboratory's verdict alone breaks a set" {
   pair = pair_after(Finding {}, Finding { matches_set: false })
   expect pair.standing == :broken(:lab_verdict) and pair.revised_shares() == [800, 800]
 }
+
+test "a stone that's sold as worthless is refused for that reason" {
+  deal = sample_deal()
+  var lot = copy deal.lots()[0]
+  lot.stones[0].treatment = "synthetic"
+  expect revalue(deal, Map(), lot, [100]) fails :worthless_as_described("A")
+}

@@ -1,7 +1,7 @@
 // Spreads the agreed price over the stones, by their value as the seller described them.
 import ./amounts { Money, Price, Value }
 import ./deal { Lot }
-import ./grid { Grid, appraise }
+import ./grid { Grid, appraise_as_described }
 import ./problems { Problem }
 
 // Returns a list of shares for each lot. The price is split among the lots first, so that rounding
@@ -30,11 +30,7 @@ pub fn spread_price(price: Price, grid: Grid, lots: [Lot]) -> List<List<Money>> 
 fn stone_values(grid: Grid, lot: Lot) -> List<Value> {
   claim if succeeds { result.size == lot.stones.size }
 
-  lot.stones.map(stone => {
-    value = appraise(grid, stone, lot.premium)
-    if value == 0 { fail Problem.worthless_as_described(stone.id) }
-    value
-  })
+  lot.stones.map(stone => appraise_as_described(grid, stone, lot.premium))
 }
 
 fn total(lot_name: Str, values: [Value]) -> Value {
