@@ -7,7 +7,10 @@ pub type Problem =
   | unknown_treatment(stone: Text, treatment: Text)
   | unmatched_as_described(set: Text, breach: Breach)
   | worthless_as_described(stone: Text)
+  | unknown_stone(Text)
+  | not_in_a_set(stone: Text)
   | too_large(Text)
+  | total_too_large
 
 pub Problem is Shown {
   fn text(self) -> Text {
@@ -20,7 +23,10 @@ pub Problem is Shown {
         "the set \"{set}\" doesn't match even as the seller describes it: {breach.message}"
       :worthless_as_described(stone) =>
         "the grid gives \"{stone}\" no value as described, so it has no share to adjust"
+      :unknown_stone(id) => "there is a finding for \"{id}\", but no such stone in the parcel"
+      :not_in_a_set(stone) => "\"{stone}\" is found not to match its set, but it isn't in one"
       :too_large(name) => "the value of \"{name}\" is too large to work out exactly"
+      :total_too_large => "the revised shares are too large to add up"
     }
   }
 }

@@ -23,16 +23,9 @@ pub data RevaluedStone {
 pub fn revalue(deal: Deal, findings: Findings, lot: Lot, shares: [Money]) -> RevaluedLot {
   require shares.size == lot.stones.size, every share in shares { share >= 0 }
 
-  claim if succeeds { result.stones.map(stone => stone.described) == lot.stones }
   claim if succeeds { result.stones.map(stone => stone.share) == shares }
-  claim if succeeds {
-    every stone in result.stones { stone.share >= 0 and stone.revised_share >= 0 }
-  }
-
-  claim if succeeds { result.is_regraded_by(deal, findings) }
-  claim if succeeds { result.has_earned_its_standing(lot, findings) }
-  claim if succeeds { result.is_priced_by_its_standing(lot, deal.grid) }
-  claim if succeeds { result.spares_stones_as_described(deal, findings, lot) }
+  claim if succeeds { result.has_no_negative_share() }
+  claim if succeeds { result.is_revaluation_of(lot, deal, findings) }
 
   regraded =
     lot.stones.map(stone => stone.regraded(finding_for(stone, findings), deal.weight_tolerance))
@@ -82,8 +75,21 @@ fn standing_of(lot: Lot, regraded: [Stone], findings: Findings) -> Standing {
   if terms.breach(regraded) is some(breach) { :broken(breach) } else { :matched }
 }
 
+pub spec fn RevaluedLot.has_no_negative_share(self) -> Bool {
+  every stone in @stones { stone.share >= 0 and stone.revised_share >= 0 }
+}
+
+pub spec fn RevaluedLot.is_revaluation_of(self, lot: Lot, deal: Deal, findings: Findings) -> Bool {
+  @name == lot.name
+    and @stones.map(stone => stone.described) == lot.stones
+    and @is_regraded_by(deal, findings)
+    and @has_earned_its_standing(lot, findings)
+    and @is_priced_by_its_standing(lot, deal.grid)
+    and @spares_stones_as_described(deal, findings, lot)
+}
+
 // Each stone is regraded by its own report, and one with no report stands as described.
-pub spec fn RevaluedLot.is_regraded_by(self, deal: Deal, findings: Findings) -> Bool {
+spec fn RevaluedLot.is_regraded_by(self, deal: Deal, findings: Findings) -> Bool {
   every stone in @stones {
     if findings.get(stone.described.id) is some(finding) {
       stone.regraded.is_regrading_of(stone.described, finding, deal.weight_tolerance)
@@ -94,7 +100,7 @@ pub spec fn RevaluedLot.is_regraded_by(self, deal: Deal, findings: Findings) -> 
 }
 
 // A set is matched exactly while its members meet the terms and the laboratory rejects none.
-pub spec fn RevaluedLot.has_earned_its_standing(self, lot: Lot, findings: Findings) -> Bool {
+spec fn RevaluedLot.has_earned_its_standing(self, lot: Lot, findings: Findings) -> Bool {
   terms = lot.terms else return @standing is :single
   is_matched = terms.are_met_by(@stones.map(stone => stone.regraded))
     and every stone in lot.stones { findings.get(stone.id)?.matches_set != false }
@@ -102,14 +108,14 @@ pub spec fn RevaluedLot.has_earned_its_standing(self, lot: Lot, findings: Findin
 }
 
 // Every member's revised share has the premium while the set is matched, and none has it otherwise.
-pub spec fn RevaluedLot.is_priced_by_its_standing(self, lot: Lot, grid: Grid) -> Bool {
+spec fn RevaluedLot.is_priced_by_its_standing(self, lot: Lot, grid: Grid) -> Bool {
   every stone in @stones {
     stone.is_scaled(grid, lot.premium, if @standing is :matched { lot.premium } else { 0 })
   }
 }
 
 // A stone that's as described keeps its share, unless its own set loses a premium.
-pub spec fn RevaluedLot.spares_stones_as_described(
+spec fn RevaluedLot.spares_stones_as_described(
   self,
   deal: Deal,
   findings: Findings,

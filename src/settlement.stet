@@ -1,0 +1,105 @@
+// The library's entry point: settles a deal against the laboratory's findings.
+import ./amounts { Money, Price }
+import ./deal { Deal, Lot }
+import ./problems { Problem }
+import ./revaluation { RevaluedLot, revalue }
+import ./shares { spread_price }
+import ./stones { Findings }
+
+pub type Settlement {
+  pub readonly price: Price,
+  pub readonly lots: List<RevaluedLot>,  // These are in the order of `Deal.lots`.
+  pub readonly revised_total: Money,
+  pub readonly refund: Money,  // What the seller owes if the buyer keeps every stone.
+}
+  claim total_share(@lots) == @price.units
+  claim total_revised_share(@lots) == @revised_total.units
+  claim @refund == max(@price - @revised_total, 0)
+  claim every lot in @lots { lot.has_no_negative_share() }
+
+  // The buyer never gets back more than was paid, and is never asked for more.
+  claim 0 <= @refund <= @price
+
+pub fn settle(deal: Deal, findings: Findings) -> Settlement {
+  claim if succeeds { result.price == deal.price }
+  claim if succeeds { are_revaluations(result.lots, deal.lots(), deal, findings) }
+
+  deal.validate()
+  lots = deal.lots()
+  validate_findings(findings, lots)
+
+  revalued = revalue_all(deal, findings, lots)
+  revised_total = add_revised_shares(revalued)
+  Settlement {
+    price: deal.price,
+    lots: revalued,
+    revised_total,
+    // Gains offset losses, but the agreed price is the most that the buyer pays.
+    refund: max(deal.price - revised_total, 0),
+  }
+}
+
+// A finding that fits no stone was probably meant for one that would then pass as described.
+fn validate_findings(findings: Findings, lots: [Lot]) {
+  var is_member_by_id = Map<Text, Bool>()
+  for lot in lots {
+    for stone in lot.stones { is_member_by_id[stone.id] = lot.terms is not none }
+  }
+
+  for id, finding in findings {
+    is_member = is_member_by_id.get(id) else fail Problem.unknown_stone(id)
+    if not is_member and not finding.matches_set { fail Problem.not_in_a_set(id) }
+  }
+}
+
+fn revalue_all(deal: Deal, findings: Findings, lots: [Lot]) -> List<RevaluedLot> {
+  claim if succeeds { total_share(result) == deal.price.units }
+  claim if succeeds {
+    every lot in result { lot.has_no_negative_share() }
+  }
+
+  claim if succeeds { are_revaluations(result, lots, deal, findings) }
+
+  shares = spread_price(deal.price, deal.grid, lots)
+  var revalued = List<RevaluedLot>()
+  for i, lot in lots {
+    invariant total_share(revalued) == shares[..i].sum(of_lot => of_lot.sum()).units
+    invariant are_revaluations(revalued, lots[..i], deal, findings)
+
+    revalued.push(revalue(deal, findings, lot, shares[i]))
+  }
+
+  revalued
+}
+
+fn add_revised_shares(lots: [RevaluedLot]) -> Money {
+  claim if succeeds { result.units == total_revised_share(lots) }
+
+  var total: Money = 0
+  for lot in lots {
+    for stone in lot.stones {
+      total = total.checked_add(stone.revised_share) else fail Problem.total_too_large
+    }
+  }
+
+  total
+}
+
+// These two totals are in cents.
+spec fn total_share(lots: [RevaluedLot]) -> Int {
+  lots.sum(lot => lot.stones.sum(stone => stone.share.units))
+}
+
+spec fn total_revised_share(lots: [RevaluedLot]) -> Int {
+  lots.sum(lot => lot.stones.sum(stone => stone.revised_share.units))
+}
+
+spec fn are_revaluations(
+  revalued: [RevaluedLot],
+  lots: [Lot],
+  deal: Deal,
+  findings: Findings,
+) -> Bool {
+  revalued.size == lots.size
+    and every i, lot in lots { revalued[i].is_revaluation_of(lot, deal, findings) }
+}

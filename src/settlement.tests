@@ -1,0 +1,48 @@
+import ./samples { sample_deal }
+import ./stones { Finding }
+
+fn settled(findings: [(Text, Finding)], price: Price = 8000) -> Settlement {
+  settle(sample_deal(price), Map.of_pairs(findings))
+}
+
+test "nothing is refunded for stones that are untested or within the tolerance" {
+  expect settled([]).refund == 0
+  expect settled([("A", Finding { weight: 1.98 }), ("L", Finding { weight: 0.98 })]).refund == 0
+}
+
+test "the refund adds up the losses of singles and sets" {
+  settlement =
+    settled([("A", Finding { treatment: "heated" }), ("L", Finding { matches_set: false })])
+  expect settlement.refund == 2240 + 160 + 160
+}
+
+test "a gain offsets a loss" {
+  expect settled([
+    ("A", Finding { treatment: "heated" }),
+    ("B", Finding { treatment: "unheated" }),
+  ]).refund == 2240 - 480
+}
+
+test "a parcel that's better than described costs no more" {
+  settlement = settled([("B", Finding { treatment: "unheated" })])
+  expect settlement.revised_total == 8480 and settlement.refund == 0
+}
+
+test "a parcel of fakes is refunded in full" {
+  ids: List<Text> = ["A", "B", "C", "L", "R"]
+  expect settled(ids.map(id => (id, Finding { treatment: "synthetic" })), price: 1234.57).refund
+    == 1234.57
+}
+
+test "a finding that fits no stone is refused" {
+  expect settled([("a", Finding {})]) fails :unknown_stone("a")
+  expect settled([("pair", Finding { matches_set: false })]) fails :unknown_stone("pair")
+  expect settled([("A", Finding { matches_set: false })]) fails :not_in_a_set("A")
+}
+
+test "a revised total beyond what Money holds is refused" {
+  expect settled(
+    [("A", Finding { weight: 3 })],
+    price: 90_000_000_000_000_000,
+  ) fails :total_too_large
+}
