@@ -9,10 +9,13 @@ import ./stones { Name, Stone }
 pub data Deal {
   price: Price,
   weight_tolerance: WeightLimit,
+  max_loss_percent: LossPercent,  // A stone that loses more of its value than this is returnable.
   grid: Grid,
   singles: List<Stone> = [],
   sets: List<MatchedSet> = [],
 }
+
+pub type LossPercent = Percent where it <= 100, "can't be above 100"
 
 pub data MatchedSet { name: Name, premium_percent: Percent, terms: Terms, stones: Members }
 pub type Members = List<Stone> where it.size >= 2, "must have at least two stones"

@@ -26,6 +26,7 @@ pub fn sample_deal(price: Price = 8000) -> Deal {
   Deal {
     price,
     weight_tolerance: 0.02,
+    max_loss_percent: 10,
     grid: sample_grid(),
     singles: [stone("A", 2), stone("B", 1.5, "heated"), stone("C", 4.5, "heated")],
     sets: [

@@ -2,6 +2,7 @@
 import ./amounts { Money, Price }
 import ./deal { Deal, Lot }
 import ./problems { Problem }
+import ./returns { ReturnableLot, lists_returnable_lots, returnable_lots }
 import ./revaluation { RevaluedLot, revalue }
 import ./shares { spread_price }
 import ./stones { Findings }
@@ -11,6 +12,7 @@ pub type Settlement {
   pub readonly lots: List<RevaluedLot>,  // These are in the order of `Deal.lots`.
   pub readonly revised_total: Money,
   pub readonly refund: Money,  // What the seller owes if the buyer keeps every stone.
+  pub readonly returnable: List<ReturnableLot>,
 }
   claim total_share(@lots) == @price.units
   claim total_revised_share(@lots) == @revised_total.units
@@ -23,6 +25,7 @@ pub type Settlement {
 pub fn settle(deal: Deal, findings: Findings) -> Settlement {
   claim if succeeds { result.price == deal.price }
   claim if succeeds { are_revaluations(result.lots, deal.lots(), deal, findings) }
+  claim if succeeds { lists_returnable_lots(result.returnable, deal, result.lots) }
 
   deal.validate()
   lots = deal.lots()
@@ -36,6 +39,7 @@ pub fn settle(deal: Deal, findings: Findings) -> Settlement {
     revised_total,
     // Gains offset losses, but the agreed price is the most that the buyer pays.
     refund: max(deal.price - revised_total, 0),
+    returnable: returnable_lots(deal, revalued),
   }
 }
 

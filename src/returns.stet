@@ -1,0 +1,84 @@
+// Decides which stones the buyer may send back.
+import ./amounts { Money }
+import ./deal { Deal }
+import ./grid { listed_rate, rate }
+import ./revaluation { RevaluedLot, RevaluedStone }
+import ./stones { Stone }
+
+pub table Ground  | message: Str {
+  worse_treatment | "has a worse treatment than described"
+  lost_value      | "lost more of its value than agreed"
+  with_its_set    | "goes back with its set"
+}
+
+// A single stone or a whole set.
+pub data ReturnableLot { name: Text, stones: List<ReturnableStone> }
+pub data ReturnableStone { id: Text, ground: Ground, share: Money }
+
+pub fn returnable_lots(deal: Deal, lots: [RevaluedLot]) -> List<ReturnableLot> {
+  claim if succeeds { lists_returnable_lots(result, deal, lots) }
+
+  var returnable = List<ReturnableLot>()
+  for i, lot in lots {
+    invariant lists_returnable_lots(returnable, deal, lots[..i])
+
+    if as_returnable(deal, lot) is some(found) { returnable.push(found) }
+  }
+
+  returnable
+}
+
+fn as_returnable(deal: Deal, lot: RevaluedLot) -> ReturnableLot? {
+  claim if succeeds { (result is not none) == is_returnable(deal, lot) }
+  claim if succeeds and result is some(returnable) { returnable.is_all_of(lot) }
+
+  if lot.stones.all(stone => own_ground(deal, stone) is none) { return none }
+
+  ReturnableLot {
+    name: lot.name,
+    stones: lot.stones.map(stone => ReturnableStone {
+      id: stone.described.id,
+      ground: own_ground(deal, stone) else :with_its_set,
+      share: stone.share,
+    }),
+  }
+}
+
+fn own_ground(deal: Deal, stone: RevaluedStone) -> Ground? {
+  claim if succeeds { (result is not none) == has_ground(deal, stone) }
+
+  // Both treatments are priced at one weight, so that a heavier stone can't hide a worse treatment.
+  as_promised = Stone { ..stone.regraded, treatment: stone.described.treatment }
+  if rate(deal.grid, stone.regraded) < rate(deal.grid, as_promised) { return :worse_treatment }
+
+  described = i128(stone.described_value.units)
+  loss = described - stone.regraded_value.units
+  if loss * 100_00 > described * deal.max_loss_percent.units { :lost_value } else { none }
+}
+
+// The list has exactly the lots in which some stone has a ground, in order, and each of them whole.
+pub spec fn lists_returnable_lots(
+  returnable: [ReturnableLot],
+  deal: Deal,
+  lots: [RevaluedLot],
+) -> Bool {
+  expected = lots.filter(lot => is_returnable(deal, lot))
+  returnable.size == expected.size and every i, lot in expected { returnable[i].is_all_of(lot) }
+}
+
+spec fn ReturnableLot.is_all_of(self, lot: RevaluedLot) -> Bool {
+  @name == lot.name and @stones.size == lot.stones.size and every i, stone in lot.stones {
+    @stones[i].id == stone.described.id and @stones[i].share == stone.share
+  }
+}
+
+spec fn is_returnable(deal: Deal, lot: RevaluedLot) -> Bool {
+  any stone in lot.stones { has_ground(deal, stone) }
+}
+
+spec fn has_ground(deal: Deal, stone: RevaluedStone) -> Bool {
+  found_rate = listed_rate(deal.grid, stone.regraded.treatment, stone.regraded.weight)
+  promised_rate = listed_rate(deal.grid, stone.described.treatment, stone.regraded.weight)
+  least_kept = stone.described_value.units * (100_00 - deal.max_loss_percent.units)
+  found_rate < promised_rate or stone.regraded_value.units * 100_00 < least_kept
+}
