@@ -23,8 +23,25 @@ pub type Members = List<Stone> where it.size >= 2, "must have at least two stone
 // A single stone or a whole set: the stones that stay or go back together.
 pub data Lot { name: Name, stones: List<Stone>, premium: Percent, terms: Terms? }
 
+// Only a set has a premium, and it meets its terms as the seller describes it.
+pub spec fn Lot.is_sound(self) -> Bool {
+  if @terms is some(terms) { terms.are_met_by(@stones) } else { @premium == 0 }
+}
+
 // The singles come first, and then the sets.
 pub fn Deal.lots(self) -> List<Lot> {
+  claim result.size == @singles.size + @sets.size
+  claim every i, stone in @singles {
+    result[i].stones == [stone] and result[i].terms is none and result[i].premium == 0
+  }
+
+  claim every i in @singles.size..result.size {
+    set = @sets[i - @singles.size]
+    result[i].stones == set.stones
+      and result[i].terms == set.terms
+      and result[i].premium == set.premium_percent
+  }
+
   @singles.map(stone => Lot { name: stone.id, stones: [stone], premium: 0, terms: none })
     + @sets.map(set => Lot {
       name: set.name,

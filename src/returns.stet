@@ -72,7 +72,7 @@ spec fn ReturnableLot.is_all_of(self, lot: RevaluedLot) -> Bool {
   }
 }
 
-spec fn is_returnable(deal: Deal, lot: RevaluedLot) -> Bool {
+pub spec fn is_returnable(deal: Deal, lot: RevaluedLot) -> Bool {
   any stone in lot.stones { has_ground(deal, stone) }
 }
 

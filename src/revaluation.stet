@@ -79,6 +79,12 @@ pub spec fn RevaluedLot.has_no_negative_share(self) -> Bool {
   every stone in @stones { stone.share >= 0 and stone.revised_share >= 0 }
 }
 
+pub spec fn RevaluedLot.is_as_described(self, deal: Deal, findings: Findings) -> Bool {
+  every stone in @stones {
+    stone.described.is_as_described(findings, deal.weight_tolerance)
+  }
+}
+
 pub spec fn RevaluedLot.is_revaluation_of(self, lot: Lot, deal: Deal, findings: Findings) -> Bool {
   @name == lot.name
     and @stones.map(stone => stone.described) == lot.stones

@@ -2,7 +2,7 @@
 import ./amounts { Money, Price }
 import ./deal { Deal, Lot }
 import ./problems { Problem }
-import ./returns { ReturnableLot, lists_returnable_lots, returnable_lots }
+import ./returns { ReturnableLot, is_returnable, lists_returnable_lots, returnable_lots }
 import ./revaluation { RevaluedLot, revalue }
 import ./shares { spread_price }
 import ./stones { Findings }
@@ -27,11 +27,28 @@ pub fn settle(deal: Deal, findings: Findings) -> Settlement {
   claim if succeeds { are_revaluations(result.lots, deal.lots(), deal, findings) }
   claim if succeeds { lists_returnable_lots(result.returnable, deal, result.lots) }
 
+  // Differences within the tolerance cost nobody anything, in one lot or in the whole parcel.
+  claim if succeeds {
+    every lot in result.lots {
+      if lot.is_as_described(deal, findings) { is_left_alone(deal, lot) }
+    }
+  }
+
+  claim if succeeds and result.lots.all(lot => lot.is_as_described(deal, findings)) {
+    result.refund == 0 and result.returnable.is_empty()
+  }
+
   deal.validate()
   lots = deal.lots()
   validate_findings(findings, lots)
 
   revalued = revalue_all(deal, findings, lots)
+  prove every i in 0..lots.size {
+    if revalued[i].is_as_described(deal, findings) { is_left_alone(deal, revalued[i]) }
+  } by {
+    lot_as_described_is_left_alone(deal, findings, lots[i], revalued[i])
+  }
+
   revised_total = add_revised_shares(revalued)
   Settlement {
     price: deal.price,
@@ -106,4 +123,21 @@ spec fn are_revaluations(
 ) -> Bool {
   revalued.size == lots.size
     and every i, lot in lots { revalued[i].is_revaluation_of(lot, deal, findings) }
+}
+
+spec fn is_left_alone(deal: Deal, lot: RevaluedLot) -> Bool {
+  lot.standing is not :broken(_)
+    and not is_returnable(deal, lot)
+    and every stone in lot.stones { stone.is_unchanged() }
+}
+
+proof fn lot_as_described_is_left_alone(
+  deal: Deal,
+  findings: Findings,
+  lot: Lot,
+  revalued: RevaluedLot,
+) {
+  require lot.is_sound(), revalued.is_revaluation_of(lot, deal, findings)
+
+  claim if revalued.is_as_described(deal, findings) { is_left_alone(deal, revalued) }
 }
