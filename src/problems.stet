@@ -1,4 +1,4 @@
-// The reasons for refusing a deal. In each case, going on would mean guessing at someone's money.
+// The reasons for refusing a deal, its findings or a return.
 import ./matching { Breach }
 
 pub type Problem =
@@ -11,6 +11,8 @@ pub type Problem =
   | not_in_a_set(stone: Text)
   | too_large(Text)
   | total_too_large
+  | not_returnable(Text)
+  | part_of_a_set(stone: Text, set: Text)
 
 pub Problem is Shown {
   fn text(self) -> Text {
@@ -27,6 +29,8 @@ pub Problem is Shown {
       :not_in_a_set(stone) => "\"{stone}\" is found not to match its set, but it isn't in one"
       :too_large(name) => "the value of \"{name}\" is too large to work out exactly"
       :total_too_large => "the revised shares are too large to add up"
+      :not_returnable(name) => "\"{name}\" isn't a returnable stone or set"
+      :part_of_a_set(stone, set) => "\"{stone}\" can only go back with its whole set, \"{set}\""
     }
   }
 }

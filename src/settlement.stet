@@ -60,6 +60,48 @@ pub fn settle(deal: Deal, findings: Findings) -> Settlement {
   }
 }
 
+// Returns all that the seller owes if the buyer sends back these singles and sets. They are
+// refunded their original shares, and what's kept is settled as a smaller parcel would be.
+pub fn Settlement.refund_after_returning(self, names: Set<Text>) -> Money {
+  claim succeeds == every name in names { @returnable.any(lot => lot.name == name) }
+  claim if succeeds {
+    kept = @lots.filter(lot => not names.has(lot.name))
+    returned = @lots.filter(lot => names.has(lot.name))
+    result.units == total_share(returned) + max(total_share(kept) - total_revised_share(kept), 0)
+  }
+
+  // Returning stones never costs the buyer, and never brings back more than was paid.
+  claim if succeeds { @refund <= result <= @price }
+
+  returnable_names = Set.of(@returnable.map(lot => lot.name))
+  for name in names {
+    if not returnable_names.has(name) { fail @refusal_to_take_back(name) }
+  }
+
+  var kept_share: Money = 0, kept_revised_share: Money = 0
+  for i, lot in @lots {
+    invariant kept_share.units == total_share(@lots[..i].filter(each => not names.has(each.name)))
+    invariant kept_revised_share.units
+      == total_revised_share(@lots[..i].filter(each => not names.has(each.name)))
+    invariant kept_share.units + total_share(@lots[..i].filter(each => names.has(each.name)))
+      == total_share(@lots[..i])
+    invariant 0 <= kept_share.units <= total_share(@lots[..i])
+    invariant 0 <= kept_revised_share.units <= total_revised_share(@lots[..i])
+
+    if names.has(lot.name) { continue }
+    kept_share += lot.stones.sum(stone => stone.share)
+    kept_revised_share += lot.stones.sum(stone => stone.revised_share)
+  }
+
+  @price - min(kept_share, kept_revised_share)
+}
+
+fn Settlement.refusal_to_take_back(self, name: Str) -> Problem {
+  set = @returnable.first_where(lot => lot.stones.any(stone => stone.id == name))
+    else return :not_returnable(name)
+  :part_of_a_set(name, set.name)
+}
+
 // A finding that fits no stone was probably meant for one that would then pass as described.
 fn validate_findings(findings: Findings, lots: [Lot]) {
   var is_member_by_id = Map<Text, Bool>()

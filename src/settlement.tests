@@ -46,3 +46,30 @@ test "a revised total beyond what Money holds is refused" {
     price: 90_000_000_000_000_000,
   ) fails :total_too_large
 }
+
+// A loses 2,240 and the pair 320, so both are returnable. B gains 480.
+fn refund_after(returned: [Text]) -> Money {
+  settlement = settled([
+    ("A", Finding { treatment: "heated" }),
+    ("B", Finding { treatment: "unheated" }),
+    ("L", Finding { matches_set: false }),
+  ])
+  settlement.refund_after_returning(Set.of(returned))
+}
+
+test "a returned lot brings back its original share, in place of its loss" {
+  expect refund_after([]) == 2240 + 320 - 480
+  expect refund_after(["pair"]) == 1920 + 2240 - 480
+  expect refund_after(["pair", "pair"]) == refund_after(["pair"])
+}
+
+test "gains on the stones that are kept aren't taken out of a returned share" {
+  expect refund_after(["A"]) == 3200
+  expect refund_after(["A", "pair"]) == 3200 + 1920
+}
+
+test "only a returnable single or a whole returnable set can go back" {
+  expect refund_after(["A", "B"]) fails :not_returnable("B")
+  expect refund_after(["Z"]) fails :not_returnable("Z")
+  expect refund_after(["L"]) fails :part_of_a_set("L", "pair")
+}
