@@ -1,4 +1,5 @@
 // What the parties agreed before the stones went to the laboratory.
+import json { Json }
 import ./amounts { Percent, Price, WeightLimit }
 import ./grid { Grid }
 import ./matching { Terms }
@@ -14,6 +15,8 @@ pub data Deal {
   singles: List<Stone> = [],
   sets: List<MatchedSet> = [],
 }
+
+Deal is Json
 
 pub type LossPercent = Percent where it <= 100, "can't be above 100"
 

@@ -1,4 +1,5 @@
 // What the seller says of a stone, what the laboratory finds, and which of the two counts.
+import json { Json }
 import ./amounts { Weight, WeightLimit }
 
 pub type Name = Text where not it.is_blank(), "can't be blank"
@@ -11,6 +12,8 @@ pub data Finding {
   treatment: Name? = none,
   matches_set: Bool = true,  // The laboratory's verdict on color, cut and the like.
 }
+
+Finding is Json
 
 // The laboratory's reports, by stone id. A stone that wasn't tested has none.
 pub type Findings = Map<Text, Finding>

@@ -1,0 +1,59 @@
+// Writes a settlement out for the two dealers to read. Every name goes through `format_table`,
+// which replaces control characters, so that a stone's id can't forge a line of the statement.
+import unicode { format_table }
+import ./amounts { Money }
+import ./returns { ReturnableLot }
+import ./revaluation { RevaluedLot, RevaluedStone }
+import ./settlement { Settlement }
+import ./stones { Stone }
+
+pub fn write(settled: Settlement) -> Text {
+  stone_table(settled)
+    + section("Sets", settled.lots.filter_map(set_row))
+    + section("Returnable", settled.returnable.flat_map(returnable_rows))
+    + "\nRefund if every stone is kept: {money(settled.refund)}\n"
+}
+
+fn stone_table(settled: Settlement) -> Text {
+  var rows: List<List<Text>> = [["Stone", "Set", "Described", "Counted", "Share", "Revised"]]
+  for lot in settled.lots {
+    set_name: Text = if lot.standing is :single { "" } else { lot.name }
+    for stone in lot.stones {
+      rows.push([
+        stone.described.id,
+        set_name,
+        grade(stone.described),
+        counted_grade(stone),
+        money(stone.share),
+        money(stone.revised_share),
+      ])
+    }
+  }
+
+  rows.push(["Total", "", "", "", money(settled.price), money(settled.revised_total)])
+  format_table(rows, [:left, :left, :left, :left, :right, :right])
+}
+
+fn counted_grade(stone: RevaluedStone) -> Text {
+  if not stone.is_tested { return "not tested" }
+  if stone.regraded == stone.described { "as described" } else { grade(stone.regraded) }
+}
+
+fn set_row(lot: RevaluedLot) -> List<Text>? {
+  match lot.standing {
+    :single => none
+    :matched => [lot.name, "keeps its premium"]
+    :broken(breach) => [lot.name, "loses its premium: {breach.message}"]
+  }
+}
+
+fn returnable_rows(lot: ReturnableLot) -> List<List<Text>> {
+  lot.stones.map(stone => [stone.id, "{stone.ground.message}"])
+}
+
+fn section(title: Str, rows: [List<Text>]) -> Text {
+  if rows.is_empty() { "\n{title}: none\n" } else { "\n{title}:\n{format_table(rows, [])}" }
+}
+
+fn grade(stone: Stone) -> Text { "{stone.weight} ct {stone.treatment}" }
+fn money(amount: Money) -> Text { amount.text().with_commas() }
