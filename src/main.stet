@@ -11,11 +11,14 @@ import ./stones { Findings }
 
 // Adjusts the price of a parcel of gems after the laboratory has reported on it.
 data Options {
-  deal: cli.File,      // the price, the grid and the seller's descriptions, in JSON
-  findings: cli.File,  // the laboratory's findings, in JSON
+  deal: cli.File,        // the price, the grid and the seller's descriptions, in JSON
+  findings: cli.File,    // the laboratory's findings, in JSON
+  returned: List<Text>,  // a single stone or a set that the buyer sends back
 }
 
-Options is cli.Cli { deal as "DEAL", findings as "FINDINGS" }
+Options is cli.Cli {
+  deal as "DEAL", findings as "FINDINGS", returned as "--return NAME"
+}
 
 type Unreadable { message: Text }
 
@@ -34,7 +37,7 @@ fn read_json<T: Json + Owned>(file: cli.File) -> T {
 
 fn run(options: Options) -> Text {
   settled = settle(read_json<Deal>(options.deal), read_json<Findings>(options.findings))
-  statement.write(settled)
+  statement.write(settled, Set.of(options.returned))
 }
 
 fn report_error(exit_code: u8, message: Str) -> u8 {

@@ -40,6 +40,18 @@ test "with no findings, nothing is owed" with scenarios {
   })
 }
 
+test "--return adds the refund for sending back singles and whole sets" with scenarios {
+  with_sample(() => {
+    last_line = "Refund on returning S1, ovals: 10,164.14\n"
+    expect run_command("deal findings --return S1 --return ovals")
+      == CommandResult { stdout: sample_statement.utf8_lossy() + last_line }
+    expect run_command("deal findings --return O2")
+      == refusal(1, `"O2" can only go back with its whole set, "ovals"`)
+    expect run_command("deal findings --return rounds")
+      == refusal(1, `"rounds" isn't a returnable stone or set`)
+  })
+}
+
 test "files that contradict themselves or each other exit with 1" with scenarios {
   with_sample(() => {
     expect run_with_findings(`{"S9": {}}`)

@@ -7,11 +7,18 @@ import ./revaluation { RevaluedLot, RevaluedStone }
 import ./settlement { Settlement }
 import ./stones { Stone }
 
-pub fn write(settled: Settlement) -> Text {
+pub fn write(settled: Settlement, returned: Set<Text>) -> Text {
   stone_table(settled)
     + section("Sets", settled.lots.filter_map(set_row))
     + section("Returnable", settled.returnable.flat_map(returnable_rows))
     + "\nRefund if every stone is kept: {money(settled.refund)}\n"
+    + return_line(settled, returned)
+}
+
+fn return_line(settled: Settlement, returned: Set<Text>) -> Text {
+  if returned.is_empty() { return "" }
+  refund = settled.refund_after_returning(returned)
+  format_table([["Refund on returning {returned.keys().join(", ")}: {money(refund)}"]], [])
 }
 
 fn stone_table(settled: Settlement) -> Text {
