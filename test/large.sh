@@ -1,0 +1,32 @@
+#!/bin/sh
+# Settles 100,000 singles and one set of 100,000, where any work that's quadratic would show.
+set -eu
+
+awk 'function stones(prefix,  i) {
+  for (i = 1; i <= 100000; i++)
+    printf "%s{\"id\": \"%s%d\", \"weight\": 1, \"treatment\": \"none\"}\n", (i > 1 ? "," : ""), prefix, i
+}
+BEGIN {
+  print "{\"price\": 22500000, \"weight_tolerance\": 0.01, \"max_loss_percent\": 5,"
+  print "\"grid\": {\"none\": [{\"from\": 0, \"per_carat\": 100}]}, \"singles\": ["
+  stones("S")
+  print "], \"sets\": [{\"name\": \"suite\", \"premium_percent\": 25,"
+  print "\"terms\": {\"max_spread\": 0}, \"stones\": ["
+  stones("M")
+  print "]}]}"
+}' > deal
+
+awk 'BEGIN {
+  print "{\"M100000\": {\"matches_set\": false}"
+  for (i = 1; i <= 100000; i++) printf ",\"S%d\": {\"weight\": 0.9}\n", i
+  print "}"
+}' > findings
+
+# Each single loses 10 of its 100, and each member the premium of 25 on its 100.
+"$PROGRAM" deal findings --return suite > out
+tail -n 2 out > refunds
+diff - refunds <<END
+Refund if every stone is kept: 3,500,000.00
+Refund on returning suite: 13,500,000.00
+END
+test "$(grep -c 'lost more of its value' out)" = 200000
