@@ -22,3 +22,20 @@ SPEC.md leaves these open. Each says what the program does today.
 4. A returnable set goes back whole.
 5. The buyer never gets back more than was paid, and is never asked for more.
 6. A stone that is as described keeps its share, unless its own set breaks.
+
+## Other rules
+- A band starts at exactly its `from` weight, and its rate applies to the stone's whole weight.
+- The price is split among singles and sets, and then within each set. Odd cents go to the shares
+  that rounding cut most, and on a tie to the earliest, with singles before sets.
+- A revised share is rounded to the nearest cent, and half a cent to the even one.
+- Beyond the tolerance, the whole difference in weight counts. A treatment has no tolerance.
+- A treatment is worse if the grid gives it a lower rate than the described one, at the weight that
+  counts. A loss is measured on exact grid values, so rounding never decides a return.
+- Names and treatments are compared exactly, and no two stones or sets may share a name.
+- A deal is refused if it has no stones, a stone that the grid values at 0 as described, or a set
+  that breaks its own terms as described. A stone may be *found* worthless, by a rate of 0.
+- A treatment that the grid doesn't list is refused, whether described or found.
+- A finding is refused if it names no stone of the parcel, or says that a single doesn't match its
+  set. So is an unknown or repeated field in either file.
+- A single or a set that the grid values above about 9.2 billion is refused as too large to work out
+  exactly. Only the grid's ratios matter, so such a grid can be quoted in thousands.
