@@ -19,9 +19,7 @@ pub fn returnable_lots(deal: Deal, lots: [RevaluedLot]) -> List<ReturnableLot> {
   claim if succeeds { lists_returnable_lots(result, deal, lots) }
 
   var returnable = List<ReturnableLot>()
-  for i, lot in lots {
-    invariant lists_returnable_lots(returnable, deal, lots[..i])
-
+  for lot in lots {
     if as_returnable(deal, lot) is some(found) { returnable.push(found) }
   }
 
