@@ -3,7 +3,9 @@ import ./amounts { Price, Weight }
 import ./deal { Deal, MatchedSet }
 import ./grid { Band, Grid }
 import ./matching { Terms }
-import ./stones { Name, Stone }
+import ./stones { Findings, Name, Stone }
+
+pub data Parcel { deal: Deal, findings: Findings }
 
 pub fn sample_grid() -> Grid {
   var prices: Grid = Map()
