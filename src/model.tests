@@ -2,6 +2,7 @@
 // library's records, so that answers are compared whole, but calls none of its functions.
 import ./amounts { Money, Percent, Value }
 import ./deal { MatchedSet }
+import ./draws { drawn_parcels }
 import ./matching { Breach }
 import ./returns { Ground, ReturnableLot, ReturnableStone }
 import ./revaluation { RevaluedLot, RevaluedStone, Standing }
@@ -165,6 +166,32 @@ fn returnable(parcel: Parcel, lot: RevaluedLot) -> ReturnableLot? {
   ReturnableLot { name: lot.name, stones }
 }
 
+// What's sent back brings its original share, and the rest brings its net loss, if it has one.
+pub fn Outcome.refund_after_returning(self, names: [Text]) -> Money {
+  var returned: Money = 0, loss: Money = 0
+  for lot in @lots {
+    for stone in lot.stones {
+      if names.has(lot.name) {
+        returned += stone.share
+      } else {
+        loss += stone.share - stone.revised_share
+      }
+    }
+  }
+
+  returned + max(loss, 0)
+}
+
+// Each bit of `choice` says whether one of the returnable lots goes back.
+pub fn Outcome.chosen_returns(self, choice: u8) -> List<Text> {
+  var names = List<Text>()
+  for i, lot in @returnable {
+    if (choice >> i) % 2 == 1 { names.push(lot.name) }
+  }
+
+  names
+}
+
 fn actual_outcome(parcel: Parcel) -> Outcome {
   settled = settle(parcel.deal, parcel.findings)
   Outcome {
@@ -182,4 +209,65 @@ test "every figure and every reason of a coarse parcel matches the model" (world
   } else {
     expect actual_outcome(parcel) == expected_outcome(parcel)
   }
+}
+
+test "every figure and every reason of a varied parcel matches the model" (seed: u32) {
+  for parcel in drawn_parcels(seed, 50) {
+    // The parcel is on both sides so that a failure prints it.
+    expect (parcel, actual_outcome(parcel)) == (parcel, expected_outcome(parcel))
+  }
+}
+
+test "any choice of returnable lots is refunded as in the model" (seed: u32, choice: u8) {
+  for parcel in drawn_parcels(seed, 10) {
+    expected = expected_outcome(parcel)
+    names = expected.chosen_returns(choice)
+    expect settle(parcel.deal, parcel.findings).refund_after_returning(Set.of(names))
+      == expected.refund_after_returning(names)
+  }
+}
+
+// Without this, a slip in the draws could leave the tests above with nothing hard to compare.
+test "the varied parcels reach every reason, and the edges of the rules" {
+  var seen = Set<Text>()
+  for parcel in drawn_parcels(1, 1000) {
+    outcome = expected_outcome(parcel)
+    if outcome.revised_total > parcel.deal.price { seen.add("net gain") }
+    for lot in outcome.lots {
+      seen.add("{lot.standing}")
+      for stone in lot.stones { seen.extend(edges(parcel, stone)) }
+    }
+
+    for lot in outcome.returnable { seen.extend(lot.stones.map(stone => "{stone.ground.name}")) }
+  }
+
+  standings = Breach.all.map(reason => "broken({reason.name})") + ["single", "matched"]
+  expect seen == Set.of(
+    standings + Ground.all.map(reason => "{reason.name}") + [
+      "net gain",
+      "found worthless",
+      "half a cent",
+      "loss at the limit",
+      "weight at the tolerance",
+    ]
+  )
+}
+
+fn edges(parcel: Parcel, stone: RevaluedStone) -> List<Text> {
+  before = i128(stone.described_value.units)
+  after = i128(stone.regraded_value.units)
+  found = parcel.findings.get(stone.described.id)?.weight else stone.described.weight
+  var reached = List<Text>()
+  if after == 0 { reached.push("found worthless") }
+  if after * stone.share.units % before * 2 == before { reached.push("half a cent") }
+  if 0 < after < before
+      and (before - after) * 100_00 == before * parcel.deal.max_loss_percent.units {
+    reached.push("loss at the limit")
+  }
+
+  if 0 < (found - stone.described.weight).abs() == parcel.deal.weight_tolerance {
+    reached.push("weight at the tolerance")
+  }
+
+  reached
 }
