@@ -1,5 +1,8 @@
 // These tests run the real main on a simulated machine.
 import server/scenarios { CommandResult, run_command, write_file }
+import ./draws { drawn_parcels }
+import ./model { expected_outcome }
+import ./statement_model { expected_statement }
 
 const deal_json: [u8] = embed "../sample/deal.json"
 const findings_json: [u8] = embed "../sample/findings.json"
@@ -33,6 +36,68 @@ test "the sample's statement" with scenarios {
   })
 }
 
+test "the command prints the model's statement for a varied parcel" (seed: u32, choice: u8)
+    with scenarios {
+  parcel = drawn_parcels(seed, 1)[0]
+  outcome = expected_outcome(parcel)
+  returned = outcome.chosen_returns(choice)
+  scenarios.run(main, autostart: false, () => {
+    write_file("deal", json.encode(parcel.deal))
+    write_file("findings", json.encode(parcel.findings))
+    expect run_command("deal findings" + returned.map(name => " --return '{name}'").join(""))
+      == CommandResult { stdout: expected_statement(parcel, outcome, returned) }
+  })
+}
+
+// The price is the grid's total, so each figure can be checked by hand.
+test "a statement with a mixed set, a fake, a gain and a weight in thousandths" with scenarios {
+  with_sample(() => {
+    write_file(
+      "deal",
+      """
+        \{"price": 1852.50, "weight_tolerance": 0.005, "max_loss_percent": 12.5,
+         "grid": \{"none": [\{"from": 0, "per_carat": 400}], "oil": [\{"from": 0, "per_carat": 100}],
+                  "glass": [\{"from": 0, "per_carat": 0}]},
+         "singles": [\{"id": "fake", "weight": 1, "treatment": "none"},
+                     \{"id": "edge", "weight": 1, "treatment": "none"},
+                     \{"id": "gain", "weight": 0.4, "treatment": "oil"}],
+         "sets": [\{"name": "duo", "premium_percent": 1.25,
+                   "terms": \{"max_spread": 1, "min_weight": 2, "same_treatment": false},
+                   "stones": [\{"id": "D1", "weight": 2, "treatment": "none"},
+                              \{"id": "D2", "weight": 2, "treatment": "oil"}]}]}
+        """,
+    )
+    write_file(
+      "findings",
+      """
+        \{"fake": \{"treatment": "glass"}, "edge": \{"weight": 0.875}, "gain": \{"treatment": "none"},
+         "D1": \{"weight": 1.995}, "D2": \{"weight": 1.994}}
+        """,
+    )
+    expect run_command("deal findings --return fake") == CommandResult {
+      stdout: """
+        Stone  Set  Described      Counted            Share   Revised
+        fake        1.000 ct none  1.000 ct glass    400.00      0.00
+        edge        1.000 ct none  0.875 ct none     400.00    350.00
+        gain        0.400 ct oil   0.400 ct none      40.00    160.00
+        D1     duo  2.000 ct none  as described      810.00    800.00
+        D2     duo  2.000 ct oil   1.994 ct oil      202.50    199.40
+        Total                                      1,852.50  1,509.40
+
+        Sets:
+        duo  loses its premium: a member is too light
+
+        Returnable:
+        fake  has a worse treatment than described
+
+        Refund if every stone is kept: 343.10
+        Refund on returning fake: 400.00
+
+        """,
+    }
+  })
+}
+
 test "with no findings, nothing is owed" with scenarios {
   with_sample(() => {
     expect run_with_findings(`{}`).stdout
@@ -60,6 +125,29 @@ test "files that contradict themselves or each other exit with 1" with scenarios
       == refusal(1, `the grid has no prices for "dyed", the treatment of "S1"`)
     expect run_with_deal_changed("S3", "O1")
       == refusal(1, `more than one stone or set is called "O1"`)
+  })
+}
+
+test "each other refusal of a deal says what's wrong" with scenarios {
+  with_sample(() => {
+    expect run_with_findings(`{"S1": {"matches_set": false}}`)
+      == refusal(1, `"S1" is found not to match its set, but it isn't in one`)
+    write_file("findings", findings_json)
+    expect run_with_deal_changed("0.75", "0.81") == refusal(
+      1,
+      `the set "rounds" doesn't match even as the seller describes it: a member is too light`,
+    )
+    expect run_with_deal_changed("450", "0")
+      == refusal(1, `the grid gives "R1" no value as described, so it has no share to adjust`)
+    expect run_with_deal_changed("2.03", "4000000")
+      == refusal(1, `the value of "S1" is too large to work out exactly`)
+
+    write_file("deal", `{"price": 1, "weight_tolerance": 0, "max_loss_percent": 0, "grid": {}}`)
+    expect run_with_findings(`{}`) == refusal(1, "the parcel has no stones")
+
+    write_file("deal", deal_json.replace("15000.00", "90000000000000000"))
+    expect run_with_findings(`{"S1": {"weight": 3}}`)
+      == refusal(1, "the revised shares are too large to add up")
   })
 }
 
@@ -93,5 +181,15 @@ test "a stone's id can't forge a line of the statement" with scenarios {
   with_sample(() => {
     printed = run_with_deal_changed("S3", `S3\nRefund: 9.99`).stdout
     expect printed.lines().count(line => line.starts_with("Refund")) == 1
+  })
+}
+
+test "a name can't forge a line from the set, return or refund lines, or a refusal" with scenarios {
+  with_sample(() => {
+    write_file("deal", deal_json.replace("ovals", `ov\nals`).replace("O1", `O\n1`))
+    write_file("findings", findings_json.replace("O1", `O\n1`))
+    printed = run_command("deal findings --return 'ov\nals'").stdout
+    expect printed.lines().size == sample_statement.utf8_lossy().lines().size + 1
+    expect run_command("deal findings --return O2").stderr.lines().size == 1
   })
 }

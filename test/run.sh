@@ -30,5 +30,13 @@ expect_text err 'no such stone'
 expect_exit 2 "$PROGRAM" "$sample/deal.json" missing
 expect_text err 'no such file or folder'
 
+expect_exit 2 "$PROGRAM" "$sample/deal.json"
+
+# A statement that can't be written mustn't pass for one that was.
+if [ -w /dev/full ]; then
+  expect_exit 3 sh -c '"$@" > /dev/full' sh "$PROGRAM" "$sample/deal.json" "$sample/findings.json"
+  expect_text err 'the output is incomplete'
+fi
+
 expect_exit 0 "$PROGRAM" --help
 expect_text out usage
