@@ -4,7 +4,7 @@ import ./deal { Deal, Lot }
 import ./problems { Problem }
 import ./returns { ReturnableLot, is_returnable, lists_returnable_lots, returnable_lots }
 import ./revaluation { RevaluedLot, revalue }
-import ./shares { spread_price }
+import ./shares { are_fair_shares, parcel_value, spread_price }
 import ./stones { Findings }
 
 pub type Settlement {
@@ -24,6 +24,7 @@ pub type Settlement {
 
 pub fn settle(deal: Deal, findings: Findings) -> Settlement {
   claim if succeeds { result.price == deal.price }
+  claim if succeeds { have_fair_shares(result.lots, deal.lots(), deal) }
   claim if succeeds { are_revaluations(result.lots, deal.lots(), deal, findings) }
   claim if succeeds { lists_returnable_lots(result.returnable, deal, result.lots) }
 
@@ -121,6 +122,7 @@ fn revalue_all(deal: Deal, findings: Findings, lots: [Lot]) -> List<RevaluedLot>
     every lot in result { lot.has_no_negative_share() }
   }
 
+  claim if succeeds { have_fair_shares(result, lots, deal) }
   claim if succeeds { are_revaluations(result, lots, deal, findings) }
 
   shares = spread_price(deal.price, deal.grid, lots)
@@ -128,6 +130,9 @@ fn revalue_all(deal: Deal, findings: Findings, lots: [Lot]) -> List<RevaluedLot>
   for i, lot in lots {
     invariant total_share(revalued) == shares[..i].sum(of_lot => of_lot.sum()).units
     invariant are_revaluations(revalued, lots[..i], deal, findings)
+    invariant every done in 0..i {
+      revalued[done].stones.map(stone => stone.share) == shares[done]
+    }
 
     revalued.push(revalue(deal, findings, lot, shares[i]))
   }
@@ -155,6 +160,14 @@ spec fn total_share(lots: [RevaluedLot]) -> Int {
 
 spec fn total_revised_share(lots: [RevaluedLot]) -> Int {
   lots.sum(lot => lot.stones.sum(stone => stone.revised_share.units))
+}
+
+// Every original share is in proportion to the grid's value of the stone as it was described.
+spec fn have_fair_shares(revalued: [RevaluedLot], lots: [Lot], deal: Deal) -> Bool {
+  revalued.size == lots.size and every i, lot in lots {
+    shares = revalued[i].stones.map(stone => stone.share)
+    are_fair_shares(shares, lot, deal.price, deal.grid, parcel_value(deal.grid, lots))
+  }
 }
 
 spec fn are_revaluations(
