@@ -64,7 +64,7 @@ pub spec fn lists_returnable_lots(
   returnable.size == expected.size and every i, lot in expected { returnable[i].is_all_of(lot) }
 }
 
-spec fn ReturnableLot.is_all_of(self, lot: RevaluedLot) -> Bool {
+pub spec fn ReturnableLot.is_all_of(self, lot: RevaluedLot) -> Bool {
   @name == lot.name and @stones.size == lot.stones.size and every i, stone in lot.stones {
     @stones[i].id == stone.described.id and @stones[i].share == stone.share
   }

@@ -1,6 +1,6 @@
 // The library's entry point: settles a deal against the laboratory's findings.
 import ./amounts { Money, Price }
-import ./deal { Deal, Lot }
+import ./deal { Deal, Lot, MatchedSet, are_told_apart, lots_are_told_apart }
 import ./problems { Problem }
 import ./returns { ReturnableLot, is_returnable, lists_returnable_lots, returnable_lots }
 import ./revaluation { RevaluedLot, revalue }
@@ -19,6 +19,13 @@ pub type Settlement {
   claim @refund == max(@price - @revised_total, 0)
   claim every lot in @lots { lot.has_no_negative_share() }
 
+  // Returns are chosen by name, so a name has to stand for one whole lot, and never for a member.
+  claim @lots.all_distinct(lot => lot.name)
+  claim every lot in @lots { not is_member(@lots, lot.name) }
+  claim every listed in @returnable {
+    any lot in @lots { listed.is_all_of(lot) }
+  }
+
   // The buyer never gets back more than was paid, and is never asked for more.
   claim 0 <= @refund <= @price
 
@@ -27,6 +34,13 @@ pub fn settle(deal: Deal, findings: Findings) -> Settlement {
   claim if succeeds { have_fair_shares(result.lots, deal.lots(), deal) }
   claim if succeeds { are_revaluations(result.lots, deal.lots(), deal, findings) }
   claim if succeeds { lists_returnable_lots(result.returnable, deal, result.lots) }
+
+  // No member of a set is ever listed without all the others, or under any name but the set's.
+  claim if succeeds {
+    every set in deal.sets {
+      every listed in result.returnable { is_all_or_none(listed, set) }
+    }
+  }
 
   // Differences within the tolerance cost nobody anything, in one lot or in the whole parcel.
   claim if succeeds {
@@ -41,6 +55,7 @@ pub fn settle(deal: Deal, findings: Findings) -> Settlement {
 
   deal.validate()
   lots = deal.lots()
+  proof lots_are_told_apart(deal)
   validate_findings(findings, lots)
 
   revalued = revalue_all(deal, findings, lots)
@@ -51,13 +66,20 @@ pub fn settle(deal: Deal, findings: Findings) -> Settlement {
   }
 
   revised_total = add_revised_shares(revalued)
+  returnable = returnable_lots(deal, revalued)
+  prove every at, set in deal.sets {
+    every listed in returnable { is_all_or_none(listed, set) }
+  } by {
+    no_set_is_split(deal, findings, revalued, listed, at)
+  }
+
   Settlement {
     price: deal.price,
     lots: revalued,
     revised_total,
     // Gains offset losses, but the agreed price is the most that the buyer pays.
     refund: max(deal.price - revised_total, 0),
-    returnable: returnable_lots(deal, revalued),
+    returnable,
   }
 }
 
@@ -69,6 +91,19 @@ pub fn Settlement.refund_after_returning(self, names: Set<Text>) -> Money {
     kept = @lots.filter(lot => not names.has(lot.name))
     returned = @lots.filter(lot => names.has(lot.name))
     result.units == total_share(returned) + max(total_share(kept) - total_revised_share(kept), 0)
+  }
+
+  // Only a lot that was listed goes back, and then all of it. Naming a set's member is refused.
+  claim if succeeds {
+    every lot in @lots {
+      if names.has(lot.name) {
+        any listed in @returnable { listed.is_all_of(lot) }
+      }
+    }
+  }
+
+  claim every name in names {
+    if is_member(@lots, name) { fails }
   }
 
   // Returning stones never costs the buyer, and never brings back more than was paid.
@@ -111,8 +146,8 @@ fn validate_findings(findings: Findings, lots: [Lot]) {
   }
 
   for id, finding in findings {
-    is_member = is_member_by_id.get(id) else fail Problem.unknown_stone(id)
-    if not is_member and not finding.matches_set { fail Problem.not_in_a_set(id) }
+    is_in_a_set = is_member_by_id.get(id) else fail Problem.unknown_stone(id)
+    if not is_in_a_set and not finding.matches_set { fail Problem.not_in_a_set(id) }
   }
 }
 
@@ -151,6 +186,12 @@ fn add_revised_shares(lots: [RevaluedLot]) -> Money {
   }
 
   total
+}
+
+spec fn is_member(lots: [RevaluedLot], id: Text) -> Bool {
+  any lot in lots {
+    lot.standing is not :single and any stone in lot.stones { stone.described.id == id }
+  }
 }
 
 // These two totals are in cents.
@@ -195,4 +236,36 @@ proof fn lot_as_described_is_left_alone(
   require lot.is_sound(), revalued.is_revaluation_of(lot, deal, findings)
 
   claim if revalued.is_as_described(deal, findings) { is_left_alone(deal, revalued) }
+}
+
+spec fn is_all_or_none(listed: ReturnableLot, set: MatchedSet) -> Bool {
+  ids = listed.stones.map(stone => stone.id)
+  if any member in set.stones { ids.has(member.id) } {
+    listed.name == set.name and ids == set.stones.map(member => member.id)
+  }
+}
+
+proof fn no_set_is_split(
+  deal: Deal,
+  findings: Findings,
+  revalued: [RevaluedLot],
+  listed: ReturnableLot,
+  set_at: Int,
+) {
+  require are_told_apart(deal.lots()), are_revaluations(revalued, deal.lots(), deal, findings)
+  require 0 <= set_at < deal.sets.size, any lot in revalued { listed.is_all_of(lot) }
+
+  claim is_all_or_none(listed, deal.sets[set_at])
+
+  lots = deal.lots()
+  if revalued.find_where(lot => listed.is_all_of(lot)) is some(at) {
+    prove listed.name == lots[at].name
+    prove listed.stones.map(stone => stone.id) == lots[at].stones.map(stone => stone.id)
+    prove lots[deal.singles.size + set_at].stones == deal.sets[set_at].stones
+    prove if at != deal.singles.size + set_at {
+      every member in deal.sets[set_at].stones {
+        every stone in lots[at].stones { stone.id != member.id }
+      }
+    }
+  }
 }
