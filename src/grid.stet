@@ -1,5 +1,5 @@
 // The parties' price grid, in which the value per carat jumps at certain weights.
-import ./amounts { Percent, Price, Value, Weight, WeightLimit }
+import ./amounts { Percent, Price, Value, Weight, WeightLimit, fits }
 import ./problems { Problem }
 import ./stones { Stone }
 
@@ -54,6 +54,10 @@ pub fn rate(grid: Grid, stone: Stone) -> Price {
 
 // The whole weight is priced at its band's rate, and the premium goes on top.
 pub fn appraise(grid: Grid, stone: Stone, premium: Percent) -> Value {
+  claim succeeds
+    == (grid.has(stone.treatment)
+      and fits(listed_value(grid, stone, premium))
+      and fits(100_00 + premium.units))
   claim if succeeds {
     result >= 0 and result.units == listed_value(grid, stone, premium)
   }
@@ -63,6 +67,10 @@ pub fn appraise(grid: Grid, stone: Stone, premium: Percent) -> Value {
 
 // Shares are in proportion to this value, and are later divided by it, so it can't be 0.
 pub fn appraise_as_described(grid: Grid, stone: Stone, premium: Percent) -> Value {
+  spec listed = listed_value(grid, stone, premium)
+  claim succeeds == (listed > 0 and fits(listed))
+  claim if succeeds { result.units == listed and fits(100_00 + premium.units) }
+
   value = appraise(grid, stone, premium)
   if value == 0 { fail Problem.worthless_as_described(stone.id) }
   value

@@ -16,6 +16,7 @@ pub data ReturnableLot { name: Text, stones: List<ReturnableStone> }
 pub data ReturnableStone { id: Text, ground: Ground, share: Money }
 
 pub fn returnable_lots(deal: Deal, lots: [RevaluedLot]) -> List<ReturnableLot> {
+  claim if every lot in lots { has_rates(deal, lot) } { succeeds }
   claim if succeeds { lists_returnable_lots(result, deal, lots) }
 
   var returnable = List<ReturnableLot>()
@@ -27,6 +28,7 @@ pub fn returnable_lots(deal: Deal, lots: [RevaluedLot]) -> List<ReturnableLot> {
 }
 
 fn as_returnable(deal: Deal, lot: RevaluedLot) -> ReturnableLot? {
+  claim if has_rates(deal, lot) { succeeds }
   claim if succeeds { (result is not none) == is_returnable(deal, lot) }
   claim if succeeds and result is some(returnable) { returnable.is_all_of(lot) }
 
@@ -52,6 +54,12 @@ fn own_ground(deal: Deal, stone: RevaluedStone) -> Ground? {
   described = i128(stone.described_value.units)
   loss = described - stone.regraded_value.units
   if loss * 100_00 > described * deal.max_loss_percent.units { :lost_value } else { none }
+}
+
+spec fn has_rates(deal: Deal, lot: RevaluedLot) -> Bool {
+  every stone in lot.stones {
+    deal.grid.has(stone.described.treatment) and deal.grid.has(stone.regraded.treatment)
+  }
 }
 
 // The list has exactly the lots in which some stone has a ground, in order, and each of them whole.

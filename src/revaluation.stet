@@ -1,5 +1,5 @@
 // Revalues one lot in the light of the laboratory's findings.
-import ./amounts { Money, Percent, Value }
+import ./amounts { Money, Percent, Value, fits }
 import ./deal { Deal, Lot }
 import ./grid { Grid, appraise, appraise_as_described, listed_value }
 import ./matching { Breach }
@@ -23,6 +23,13 @@ pub data RevaluedStone {
 pub fn revalue(deal: Deal, findings: Findings, lot: Lot, shares: [Money]) -> RevaluedLot {
   require shares.size == lot.stones.size, every share in shares { share >= 0 }
 
+  spec is_sure = can_be_revalued(deal, findings, lot)
+    and every share in shares { share <= deal.price }
+  claim if is_sure {
+    succeeds and result.revised_cents() <= most_growth(deal) * shares.sum().units
+  }
+
+  claim if succeeds { has_listed_treatments(deal, findings, lot) }
   claim if succeeds { result.stones.map(stone => stone.share) == shares }
   claim if succeeds { result.has_no_negative_share() }
   claim if succeeds { result.is_revaluation_of(lot, deal, findings) }
@@ -41,12 +48,35 @@ pub fn revalue(deal: Deal, findings: Findings, lot: Lot, shares: [Money]) -> Rev
       if stone.regraded == stone.described and kept_premium == lot.premium { stone.is_unchanged() }
     }
 
+    invariant every stone in revalued { deal.grid.has(stone.regraded.treatment) }
+    invariant if is_sure {
+      revalued.sum(stone => stone.revised_share.units)
+        <= most_growth(deal) * shares[..i].sum().units
+    }
+
     described_value = appraise_as_described(deal.grid, described, lot.premium)
     regraded_value = appraise(deal.grid, regraded[i], kept_premium)
+
+    prove if is_sure {
+      regraded_value.units <= most_growth(deal) * described_value.units
+    }
+
+    proof scaled_share_fits(deal, shares[i].units, described_value.units, regraded_value.units)
 
     // Scaling the share keeps whatever discount or markup the parcel's price had on the grid.
     revised_share = shares[i].mul_div_decimal(regraded_value, described_value, :half_even)
       else fail Problem.too_large(described.id)
+
+    prove if is_sure { revised_share.units <= most_growth(deal) * shares[i].units } by {
+      rounding_keeps_the_bound(
+        revised_share.units,
+        most_growth(deal) * shares[i].units,
+        described_value.units,
+        shares[i].units * regraded_value.units,
+      )
+    }
+
+    prove shares[..i + 1].sum().units == shares[..i].sum().units + shares[i].units
 
     revalued.push(RevaluedStone {
       described,
@@ -73,6 +103,38 @@ fn standing_of(lot: Lot, regraded: [Stone], findings: Findings) -> Standing {
   }
 
   if terms.breach(regraded) is some(breach) { :broken(breach) } else { :matched }
+}
+
+// The grid has prices for whatever treatment each stone turns out to have.
+pub spec fn has_listed_treatments(deal: Deal, findings: Findings, lot: Lot) -> Bool {
+  every stone in lot.stones {
+    deal.grid.has(findings.get(stone.id)?.treatment else stone.treatment)
+  }
+}
+
+// No stone is found to be worth more than a Value holds, or to have gained beyond `most_growth`.
+pub spec fn has_gains_that_fit(deal: Deal, findings: Findings, lot: Lot) -> Bool {
+  every stone in lot.stones {
+    regraded = stone.regraded(finding_for(stone, findings), deal.weight_tolerance)
+    found = listed_value(deal.grid, regraded, lot.premium)
+    fits(found) and found <= most_growth(deal) * listed_value(deal.grid, stone, lot.premium)
+  }
+}
+
+// How many times over Money could hold the price. For a price of a million, it's 92 billion.
+pub spec fn most_growth(deal: Deal) -> Int { Int.max_value() / max(deal.price.units, 1) }
+
+pub spec fn can_be_revalued(deal: Deal, findings: Findings, lot: Lot) -> Bool {
+  has_listed_treatments(deal, findings, lot)
+    and has_gains_that_fit(deal, findings, lot)
+    and every stone in lot.stones {
+      described = listed_value(deal.grid, stone, lot.premium)
+      described > 0 and fits(described)
+    }
+}
+
+pub spec fn RevaluedLot.revised_cents(self) -> Int {
+  @stones.sum(stone => stone.revised_share.units)
 }
 
 pub spec fn RevaluedLot.has_no_negative_share(self) -> Bool {
@@ -146,4 +208,18 @@ spec fn RevaluedStone.is_scaled(self, grid: Grid, premium: Percent, kept_premium
 
 pub spec fn RevaluedStone.is_unchanged(self) -> Bool {
   @regraded == @described and @regraded_value == @described_value and @revised_share == @share
+}
+
+proof fn scaled_share_fits(deal: Deal, share: Int, before: Int, after: Int) {
+  claim if 0 <= share <= deal.price.units and before > 0 and after <= most_growth(deal) * before {
+    share * after <= most_growth(deal) * share * before
+      and fits(most_growth(deal) * share)
+      and share * after <= Int.max_value() * before
+  }
+}
+
+proof fn rounding_keeps_the_bound(rounded: Int, bound: Int, divisor: Int, exact: Int) {
+  require divisor > 0, exact <= bound * divisor, 2 * (rounded * divisor - exact) <= divisor
+
+  claim rounded <= bound
 }

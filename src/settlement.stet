@@ -1,10 +1,12 @@
 // The library's entry point: settles a deal against the laboratory's findings.
-import ./amounts { Money, Price }
+import ./amounts { Money, Price, fits }
 import ./deal { Deal, Lot, MatchedSet, are_told_apart, lots_are_told_apart }
 import ./problems { Problem }
 import ./returns { ReturnableLot, is_returnable, lists_returnable_lots, returnable_lots }
-import ./revaluation { RevaluedLot, revalue }
-import ./shares { are_fair_shares, parcel_value, spread_price }
+import ./revaluation {
+  RevaluedLot, can_be_revalued, has_gains_that_fit, has_listed_treatments, most_growth, revalue,
+}
+import ./shares { are_fair_shares, is_worth_something, lot_value, parcel_value, spread_price }
 import ./stones { Findings }
 
 pub type Settlement {
@@ -30,6 +32,13 @@ pub type Settlement {
   claim 0 <= @refund <= @price
 
 pub fn settle(deal: Deal, findings: Findings) -> Settlement {
+  // What's valid is settled, unless it's too large to work out, and nothing else is.
+  spec is_valid = deal.is_valid()
+    and are_for_these_stones(findings, deal.lots())
+    and are_on_the_grid(deal.lots(), deal, findings)
+  claim if is_valid and are_within_limits(deal.lots(), deal, findings) { succeeds }
+  claim if succeeds { is_valid }
+
   claim if succeeds { result.price == deal.price }
   claim if succeeds { have_fair_shares(result.lots, deal.lots(), deal) }
   claim if succeeds { are_revaluations(result.lots, deal.lots(), deal, findings) }
@@ -140,8 +149,22 @@ fn Settlement.refusal_to_take_back(self, name: Str) -> Problem {
 
 // A finding that fits no stone was probably meant for one that would then pass as described.
 fn validate_findings(findings: Findings, lots: [Lot]) {
+  proved require are_told_apart(lots)
+
+  claim succeeds == are_for_these_stones(findings, lots)
+
   var is_member_by_id = Map<Text, Bool>()
-  for lot in lots {
+  for i, lot in lots {
+    invariant every done in lots[..i] {
+      every stone in done.stones { is_member_by_id.get(stone.id) == (done.terms is not none) }
+    }
+
+    invariant every id, _ in is_member_by_id {
+      any done in lots[..i] {
+        any stone in done.stones { stone.id == id }
+      }
+    }
+
     for stone in lot.stones { is_member_by_id[stone.id] = lot.terms is not none }
   }
 
@@ -152,6 +175,11 @@ fn validate_findings(findings: Findings, lots: [Lot]) {
 }
 
 fn revalue_all(deal: Deal, findings: Findings, lots: [Lot]) -> List<RevaluedLot> {
+  claim if are_on_the_grid(lots, deal, findings) and are_within_limits(lots, deal, findings) {
+    succeeds and fits(total_revised_share(result))
+  }
+
+  claim if succeeds { are_on_the_grid(lots, deal, findings) }
   claim if succeeds { total_share(result) == deal.price.units }
   claim if succeeds {
     every lot in result { lot.has_no_negative_share() }
@@ -161,6 +189,7 @@ fn revalue_all(deal: Deal, findings: Findings, lots: [Lot]) -> List<RevaluedLot>
   claim if succeeds { are_revaluations(result, lots, deal, findings) }
 
   shares = spread_price(deal.price, deal.grid, lots)
+  spec is_sure = are_on_the_grid(lots, deal, findings) and are_within_limits(lots, deal, findings)
   var revalued = List<RevaluedLot>()
   for i, lot in lots {
     invariant total_share(revalued) == shares[..i].sum(of_lot => of_lot.sum()).units
@@ -169,6 +198,15 @@ fn revalue_all(deal: Deal, findings: Findings, lots: [Lot]) -> List<RevaluedLot>
       revalued[done].stones.map(stone => stone.share) == shares[done]
     }
 
+    invariant every done in lots[..i] { has_listed_treatments(deal, findings, done) }
+    invariant if is_sure {
+      total_revised_share(revalued) <= most_growth(deal) * total_share(revalued)
+    }
+
+    prove every of_lot in shares { of_lot.sum() >= 0 }
+    prove shares[i].sum() <= deal.price
+    prove every share in shares[i] { share <= shares[i].sum() }
+    prove if is_sure { can_be_revalued(deal, findings, lot) }
     revalued.push(revalue(deal, findings, lot, shares[i]))
   }
 
@@ -176,6 +214,9 @@ fn revalue_all(deal: Deal, findings: Findings, lots: [Lot]) -> List<RevaluedLot>
 }
 
 fn add_revised_shares(lots: [RevaluedLot]) -> Money {
+  proved require every lot in lots { lot.has_no_negative_share() }
+
+  claim succeeds == fits(total_revised_share(lots))
   claim if succeeds { result.units == total_revised_share(lots) }
 
   var total: Money = 0
@@ -186,6 +227,27 @@ fn add_revised_shares(lots: [RevaluedLot]) -> Money {
   }
 
   total
+}
+
+// Each finding is for a stone of the parcel, and only a set's member is found not to match.
+spec fn are_for_these_stones(findings: Findings, lots: [Lot]) -> Bool {
+  every id, finding in findings {
+    any lot in lots {
+      (finding.matches_set or lot.terms is not none) and any stone in lot.stones { stone.id == id }
+    }
+  }
+}
+
+spec fn are_on_the_grid(lots: [Lot], deal: Deal, findings: Findings) -> Bool {
+  every lot in lots {
+    is_worth_something(deal.grid, lot) and has_listed_treatments(deal, findings, lot)
+  }
+}
+
+spec fn are_within_limits(lots: [Lot], deal: Deal, findings: Findings) -> Bool {
+  every lot in lots {
+    fits(lot_value(deal.grid, lot)) and has_gains_that_fit(deal, findings, lot)
+  }
 }
 
 spec fn is_member(lots: [RevaluedLot], id: Text) -> Bool {

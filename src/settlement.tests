@@ -40,6 +40,13 @@ test "a finding that fits no stone is refused" {
   expect settled([("A", Finding { matches_set: false })]) fails :not_in_a_set("A")
 }
 
+test "the largest price is settled if no stone gains" {
+  settlement =
+    settled([("A", Finding { treatment: "synthetic" })], price: 92_233_720_368_547_758.07)
+  expect settlement.refund == 36_893_488_147_419_103.23
+  expect settlement.refund_after_returning(Set.of(["A"])) == settlement.refund
+}
+
 test "a revised total beyond what Money holds is refused" {
   expect settled(
     [("A", Finding { weight: 3 })],

@@ -1,5 +1,5 @@
 // Spreads the agreed price over the stones, by their value as the seller described them.
-import ./amounts { Money, Price, Value }
+import ./amounts { Money, Price, Value, fits }
 import ./deal { Lot }
 import ./grid { Grid, appraise_as_described, listed_value }
 import ./problems { Problem }
@@ -7,6 +7,8 @@ import ./problems { Problem }
 // Returns a list of shares for each lot. The price is split among the lots first, so that rounding
 // can't pile up in a large set.
 pub fn spread_price(price: Price, grid: Grid, lots: [Lot]) -> List<List<Money>> {
+  claim succeeds
+    == every lot in lots { is_worth_something(grid, lot) and fits(lot_value(grid, lot)) }
   claim if succeeds { result.sum(shares => shares.sum()) == price }
   claim if succeeds {
     result.size == lots.size and every i, shares in result {
@@ -58,6 +60,10 @@ pub fn spread_price(price: Price, grid: Grid, lots: [Lot]) -> List<List<Money>> 
 }
 
 fn stone_values(grid: Grid, lot: Lot) -> List<Value> {
+  claim succeeds == every stone in lot.stones {
+    listed_value(grid, stone, lot.premium) > 0 and fits(listed_value(grid, stone, lot.premium))
+  }
+
   claim if succeeds {
     result.size == lot.stones.size and every i, stone in lot.stones {
       result[i] > 0 and result[i].units == listed_value(grid, stone, lot.premium)
@@ -70,6 +76,9 @@ fn stone_values(grid: Grid, lot: Lot) -> List<Value> {
 }
 
 fn total(lot_name: Str, values: [Value]) -> Value {
+  proved require every value in values { value >= 0 }
+
+  claim succeeds == fits(values.sum(value => value.units))
   claim if succeeds { result.units == values.sum(value => value.units) }
 
   var sum: Value = 0
@@ -89,6 +98,10 @@ fn split(amount: Price, values: [Value]) -> List<Money> {
 
   amount.split_by_weights(values.map(value => value.units))
     else panic("a valid deal has stones, and each has a value")
+}
+
+pub spec fn is_worth_something(grid: Grid, lot: Lot) -> Bool {
+  every stone in lot.stones { listed_value(grid, stone, lot.premium) > 0 }
 }
 
 // These two are what the grid makes of the seller's descriptions, in a Value's units.
