@@ -38,6 +38,7 @@ pub fn settle(deal: Deal, findings: Findings) -> Settlement {
     and are_on_the_grid(deal.lots(), deal, findings)
   claim if is_valid and are_within_limits(deal.lots(), deal, findings) { succeeds }
   claim if succeeds { is_valid }
+  claim never panics
 
   claim if succeeds { result.price == deal.price }
   claim if succeeds { have_fair_shares(result.lots, deal.lots(), deal) }
@@ -95,6 +96,7 @@ pub fn settle(deal: Deal, findings: Findings) -> Settlement {
 // Returns all that the seller owes if the buyer sends back these singles and sets. They are
 // refunded their original shares, and what's kept is settled as a smaller parcel would be.
 pub fn Settlement.refund_after_returning(self, names: Set<Text>) -> Money {
+  claim never panics
   claim succeeds == every name in names { @returnable.any(lot => lot.name == name) }
   claim if succeeds {
     kept = @lots.filter(lot => not names.has(lot.name))
@@ -133,6 +135,7 @@ pub fn Settlement.refund_after_returning(self, names: Set<Text>) -> Money {
     invariant 0 <= kept_share.units <= total_share(@lots[..i])
     invariant 0 <= kept_revised_share.units <= total_revised_share(@lots[..i])
 
+    prove total_revised_share(@lots[..i + 1]) <= total_revised_share(@lots)
     if names.has(lot.name) { continue }
     kept_share += lot.stones.sum(stone => stone.share)
     kept_revised_share += lot.stones.sum(stone => stone.revised_share)
@@ -175,6 +178,9 @@ fn validate_findings(findings: Findings, lots: [Lot]) {
 }
 
 fn revalue_all(deal: Deal, findings: Findings, lots: [Lot]) -> List<RevaluedLot> {
+  proved require lots.size > 0 and every lot in lots { lot.stones.size > 0 }
+
+  claim never panics
   claim if are_on_the_grid(lots, deal, findings) and are_within_limits(lots, deal, findings) {
     succeeds and fits(total_revised_share(result))
   }
@@ -217,7 +223,7 @@ fn add_revised_shares(lots: [RevaluedLot]) -> Money {
   proved require every lot in lots { lot.has_no_negative_share() }
 
   claim succeeds == fits(total_revised_share(lots))
-  claim if succeeds { result.units == total_revised_share(lots) }
+  claim if succeeds { result >= 0 and result.units == total_revised_share(lots) }
 
   var total: Money = 0
   for lot in lots {

@@ -7,6 +7,9 @@ import ./problems { Problem }
 // Returns a list of shares for each lot. The price is split among the lots first, so that rounding
 // can't pile up in a large set.
 pub fn spread_price(price: Price, grid: Grid, lots: [Lot]) -> List<List<Money>> {
+  proved require lots.size > 0 and every lot in lots { lot.stones.size > 0 }
+
+  claim never panics
   claim succeeds
     == every lot in lots { is_worth_something(grid, lot) and fits(lot_value(grid, lot)) }
   claim if succeeds { result.sum(shares => shares.sum()) == price }
@@ -90,6 +93,9 @@ fn total(lot_name: Str, values: [Value]) -> Value {
 }
 
 fn split(amount: Price, values: [Value]) -> List<Money> {
+  proved require values.size > 0 and every value in values { value > 0 }
+
+  claim never panics
   claim result.size == values.size and result.sum() == amount
   claim every share in result { share >= 0 }
   claim every i, value in values {
