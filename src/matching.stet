@@ -28,9 +28,24 @@ pub spec fn Terms.are_met_by(self, members: [Stone]) -> Bool {
   }
 }
 
+// True if the members really do break the terms in this way.
+pub spec fn Terms.are_broken_by(self, members: [Stone], breach: Breach) -> Bool {
+  any member in members {
+    match breach {
+      :lab_verdict => false
+      :wrong_treatment => @treatment is not none and @treatment != member.treatment
+      :mixed_treatments => @same_treatment
+        and any other in members { other.treatment != member.treatment }
+      :too_light => member.weight < @min_weight
+      :too_far_apart => any other in members { member.weight - other.weight > @max_spread }
+    }
+  }
+}
+
 // Returns the first term that the members break. The laboratory's verdict is the caller's to add.
 pub fn Terms.breach(self, members: [Stone]) -> Breach? {
   claim (result is none) == @are_met_by(members)
+  claim if result is some(breach) { @are_broken_by(members, breach) }
 
   lightest = try members.min_by(member => member.weight)
   heaviest = try members.max_by(member => member.weight)

@@ -30,7 +30,9 @@ pub fn returnable_lots(deal: Deal, lots: [RevaluedLot]) -> List<ReturnableLot> {
 fn as_returnable(deal: Deal, lot: RevaluedLot) -> ReturnableLot? {
   claim if has_rates(deal, lot) { succeeds }
   claim if succeeds { (result is not none) == is_returnable(deal, lot) }
-  claim if succeeds and result is some(returnable) { returnable.is_all_of(lot) }
+  claim if succeeds and result is some(returnable) {
+    returnable.is_all_of(lot) and returnable.has_true_grounds(deal, lot)
+  }
 
   if lot.stones.all(stone => own_ground(deal, stone) is none) { return none }
 
@@ -46,6 +48,7 @@ fn as_returnable(deal: Deal, lot: RevaluedLot) -> ReturnableLot? {
 
 fn own_ground(deal: Deal, stone: RevaluedStone) -> Ground? {
   claim if succeeds { (result is not none) == has_ground(deal, stone) }
+  claim if succeeds { is_true_of(result else :with_its_set, deal, stone) }
 
   // Both treatments are priced at one weight, so that a heavier stone can't hide a worse treatment.
   as_promised = Stone { ..stone.regraded, treatment: stone.described.treatment }
@@ -69,7 +72,9 @@ pub spec fn lists_returnable_lots(
   lots: [RevaluedLot],
 ) -> Bool {
   expected = lots.filter(lot => is_returnable(deal, lot))
-  returnable.size == expected.size and every i, lot in expected { returnable[i].is_all_of(lot) }
+  returnable.size == expected.size and every i, lot in expected {
+    returnable[i].is_all_of(lot) and returnable[i].has_true_grounds(deal, lot)
+  }
 }
 
 pub spec fn ReturnableLot.is_all_of(self, lot: RevaluedLot) -> Bool {
@@ -78,13 +83,34 @@ pub spec fn ReturnableLot.is_all_of(self, lot: RevaluedLot) -> Bool {
   }
 }
 
+spec fn ReturnableLot.has_true_grounds(self, deal: Deal, lot: RevaluedLot) -> Bool {
+  @stones.size == lot.stones.size
+    and every i, stone in lot.stones { is_true_of(@stones[i].ground, deal, stone) }
+}
+
+spec fn is_true_of(ground: Ground, deal: Deal, stone: RevaluedStone) -> Bool {
+  match ground {
+    :worse_treatment => has_worse_treatment(deal, stone)
+    :lost_value => has_lost_too_much(deal, stone) and not has_worse_treatment(deal, stone)
+    :with_its_set => not has_ground(deal, stone)
+  }
+}
+
 pub spec fn is_returnable(deal: Deal, lot: RevaluedLot) -> Bool {
   any stone in lot.stones { has_ground(deal, stone) }
 }
 
 spec fn has_ground(deal: Deal, stone: RevaluedStone) -> Bool {
+  has_worse_treatment(deal, stone) or has_lost_too_much(deal, stone)
+}
+
+spec fn has_worse_treatment(deal: Deal, stone: RevaluedStone) -> Bool {
   found_rate = listed_rate(deal.grid, stone.regraded.treatment, stone.regraded.weight)
   promised_rate = listed_rate(deal.grid, stone.described.treatment, stone.regraded.weight)
+  found_rate < promised_rate
+}
+
+spec fn has_lost_too_much(deal: Deal, stone: RevaluedStone) -> Bool {
   least_kept = stone.described_value.units * (100_00 - deal.max_loss_percent.units)
-  found_rate < promised_rate or stone.regraded_value.units * 100_00 < least_kept
+  stone.regraded_value.units * 100_00 < least_kept
 }

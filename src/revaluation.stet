@@ -152,6 +152,7 @@ pub spec fn RevaluedLot.is_revaluation_of(self, lot: Lot, deal: Deal, findings: 
     and @stones.map(stone => stone.described) == lot.stones
     and @is_regraded_by(deal, findings)
     and @has_earned_its_standing(lot, findings)
+    and @has_a_true_reason(lot, findings)
     and @is_priced_by_its_standing(lot, deal.grid)
     and @spares_stones_as_described(deal, findings, lot)
 }
@@ -173,6 +174,17 @@ spec fn RevaluedLot.has_earned_its_standing(self, lot: Lot, findings: Findings) 
   is_matched = terms.are_met_by(@stones.map(stone => stone.regraded))
     and every stone in lot.stones { findings.get(stone.id)?.matches_set != false }
   if is_matched { @standing is :matched } else { @standing is :broken(_) }
+}
+
+// A set is never said to be broken by something that didn't happen.
+spec fn RevaluedLot.has_a_true_reason(self, lot: Lot, findings: Findings) -> Bool {
+  :broken(breach) = @standing else return true
+  terms = lot.terms else return false
+  if breach is :lab_verdict {
+    any stone in lot.stones { findings.get(stone.id)?.matches_set == false }
+  } else {
+    terms.are_broken_by(@stones.map(stone => stone.regraded), breach)
+  }
 }
 
 // Every member's revised share has the premium while the set is matched, and none has it otherwise.
