@@ -167,7 +167,6 @@ pub proof fn lots_are_told_apart(deal: Deal) {
 
   claim are_told_apart(deal.lots())
 
-  prove every i, stone in deal.singles { deal.names()[i] == stone.id }
   prove every at, set in deal.sets {
     place = deal.place_of_set(at)
     deal.singles.size <= place

@@ -327,13 +327,6 @@ proof fn no_set_is_split(
 
   lots = deal.lots()
   if revalued.find_where(lot => listed.is_all_of(lot)) is some(at) {
-    prove listed.name == lots[at].name
     prove listed.stones.map(stone => stone.id) == lots[at].stones.map(stone => stone.id)
-    prove lots[deal.singles.size + set_at].stones == deal.sets[set_at].stones
-    prove if at != deal.singles.size + set_at {
-      every member in deal.sets[set_at].stones {
-        every stone in lots[at].stones { stone.id != member.id }
-      }
-    }
   }
 }
