@@ -22,6 +22,9 @@ SPEC.md leaves these open. Each says what the program does today.
 4. A returnable set goes back whole.
 5. The buyer never gets back more than was paid, and is never asked for more.
 6. A stone that is as described keeps its share, unless its own set breaks.
+7. The original shares are in proportion to the grid's values as described, apart from rounding.
+8. A name stands for one stone or one set, since returns are chosen by name.
+9. A valid deal is settled, unless it's too large to work out exactly.
 
 ## Other rules
 - A band starts at exactly its `from` weight, and its rate applies to the stone's whole weight.
@@ -31,6 +34,11 @@ SPEC.md leaves these open. Each says what the program does today.
 - Beyond the tolerance, the whole difference in weight counts. A treatment has no tolerance.
 - A treatment is worse if the grid gives it a lower rate than the described one, at the weight that
   counts. A loss is measured on exact grid values, so rounding never decides a return.
+- A set that breaks in several ways is given the first of these reasons: the laboratory's verdict,
+  the required treatment, mixed treatments, the least weight, the spread. A stone with both grounds
+  for return is given the worse treatment.
+- The statement's "Counted" column is only about weight and treatment. A member that the laboratory
+  rejects can read "as described" there, and the verdict is under "Sets".
 - Names and treatments are compared exactly, and no two stones or sets may share a name.
 - A deal is refused if it has no stones, a stone that the grid values at 0 as described, or a set
   that breaks its own terms as described. A stone may be *found* worthless, by a rate of 0.
@@ -38,4 +46,5 @@ SPEC.md leaves these open. Each says what the program does today.
 - A finding is refused if it names no stone of the parcel, or says that a single doesn't match its
   set. So is an unknown or repeated field in either file.
 - A single or a set that the grid values above about 9.2 billion is refused as too large to work out
-  exactly. Only the grid's ratios matter, so such a grid can be quoted in thousands.
+  exactly, and so is a stone that's found to be worth that much. Only the grid's ratios matter, so
+  such a grid can be quoted in thousands. Revised shares above about 92 quadrillion are refused too.

@@ -67,24 +67,53 @@ test "a stone falls below the two-carat jump" {
 
 ## What's proved
 
-These hold for every settlement that the library returns:
+The proofs start at the `Deal` and the findings that `settle` is given, and stop at the `Settlement`
+that it returns and that settlement's `refund_after_returning`. Neither call ever panics, short of
+running out of memory.
+
+**Which deals are settled.** A deal is refused unless all of these hold:
+
+- It has a stone, and no two stones or sets share a name.
+- As described, each set meets its terms, and the grid values each stone above 0.
+- Each finding is for a stone of the parcel, gives no treatment that the grid lacks, and doesn't say
+  that a single fails to match a set.
+
+If they do hold, it's settled, provided that the figures fit. They fit if no single or set as
+described, and no stone as found (with its set's premium), is valued above about 9.2 billion, and no
+stone's value is multiplied by more than the whole number of times that the price goes into about 92
+quadrillion. Beyond that, a deal may be refused as too large, but what follows holds for any that isn't.
+
+**Every settlement.**
 
 - The stones' original shares add up exactly to the parcel price, and none is negative.
+- They're in proportion to the grid's values as described, premiums included. A single or a whole
+  set is less than one cent from its exact part of the price, and a set's member less than two.
 - A weight within the tolerance counts as the described weight, for pricing, matching and returns.
   A single or a set with no other difference keeps its shares and isn't returnable, and a parcel
   with no other difference has no refund.
 - A stone that's as described keeps its share, unless its own set loses a premium.
 - A set keeps its premium exactly while its members meet the terms and the laboratory rejects none.
+  The reason given for a broken set is true.
 - Each revised share follows the stone's value on the grid to the nearest cent, and the refund is
   as in step 4.
-- The returnable list has exactly the singles and sets of step 5, and each set in it is whole.
+- The returnable list has exactly the singles and sets of step 5, each under its own name, and the
+  ground given for each stone is true. No member of a set is listed without all the others.
+- A return is accepted exactly if every name in it is on that list. A name stands for one whole
+  single or set, and naming a set's member is refused. The buyer gets the original shares of what
+  goes back, plus any net loss on the rest.
 - The refund is from 0 to the price. Sending stones back never lowers it, or takes it above the price.
 
 ## What's only tested
 
-That the original shares are in proportion to the grid, and who gets the odd cents; which deals and
-findings are accepted, including that no name is used twice; which reason is given for a broken set
-or a return; that nothing panics; and reading the files and printing the statement. The figures are
-compared with a slow model on generated parcels, and a script settles one of 200,000 stones.
+- Who gets the odd cents, and which way half a cent is rounded.
+- Which reason is given for a set that breaks in several ways, and whether a stone is marked as tested.
+- Which problem a refusal names, and its wording.
+- All of the command: reading the files, printing the statement, the exit codes, and that it doesn't
+  panic. A number's range, such as a weight's being above 0, is checked as the file is read.
+
+Whole settlements, returns and printed statements are compared with a slow model (src/model.tests
+and src/statement_model.tests) on generated parcels. Those have up to four treatments, several price
+jumps, rates of 0, weights in thousandths and percentages in hundredths, but only ASCII names. A
+script settles a parcel of 200,000 stones.
 
 NOTES.md has the choices made where the specification is silent.

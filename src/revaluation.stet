@@ -23,9 +23,10 @@ pub data RevaluedStone {
 pub fn revalue(deal: Deal, findings: Findings, lot: Lot, shares: [Money]) -> RevaluedLot {
   require shares.size == lot.stones.size, every share in shares { share >= 0 }
 
-  spec is_sure = can_be_revalued(deal, findings, lot)
+  // The bound on the revised shares is what lets a caller add them up without overflow.
+  spec should_succeed = can_be_revalued(deal, findings, lot)
     and every share in shares { share <= deal.price }
-  claim if is_sure {
+  claim if should_succeed {
     succeeds and result.revised_cents() <= most_growth(deal) * shares.sum().units
   }
 
@@ -49,7 +50,7 @@ pub fn revalue(deal: Deal, findings: Findings, lot: Lot, shares: [Money]) -> Rev
     }
 
     invariant every stone in revalued { deal.grid.has(stone.regraded.treatment) }
-    invariant if is_sure {
+    invariant if should_succeed {
       revalued.sum(stone => stone.revised_share.units)
         <= most_growth(deal) * shares[..i].sum().units
     }
@@ -57,7 +58,7 @@ pub fn revalue(deal: Deal, findings: Findings, lot: Lot, shares: [Money]) -> Rev
     described_value = appraise_as_described(deal.grid, described, lot.premium)
     regraded_value = appraise(deal.grid, regraded[i], kept_premium)
 
-    prove if is_sure {
+    prove if should_succeed {
       regraded_value.units <= most_growth(deal) * described_value.units
     }
 
@@ -67,7 +68,7 @@ pub fn revalue(deal: Deal, findings: Findings, lot: Lot, shares: [Money]) -> Rev
     revised_share = shares[i].mul_div_decimal(regraded_value, described_value, :half_even)
       else fail Problem.too_large(described.id)
 
-    prove if is_sure { revised_share.units <= most_growth(deal) * shares[i].units } by {
+    prove if should_succeed { revised_share.units <= most_growth(deal) * shares[i].units } by {
       rounding_keeps_the_bound(
         revised_share.units,
         most_growth(deal) * shares[i].units,

@@ -195,7 +195,8 @@ fn revalue_all(deal: Deal, findings: Findings, lots: [Lot]) -> List<RevaluedLot>
   claim if succeeds { are_revaluations(result, lots, deal, findings) }
 
   shares = spread_price(deal.price, deal.grid, lots)
-  spec is_sure = are_on_the_grid(lots, deal, findings) and are_within_limits(lots, deal, findings)
+  spec should_succeed =
+    are_on_the_grid(lots, deal, findings) and are_within_limits(lots, deal, findings)
   var revalued = List<RevaluedLot>()
   for i, lot in lots {
     invariant total_share(revalued) == shares[..i].sum(of_lot => of_lot.sum()).units
@@ -205,14 +206,14 @@ fn revalue_all(deal: Deal, findings: Findings, lots: [Lot]) -> List<RevaluedLot>
     }
 
     invariant every done in lots[..i] { has_listed_treatments(deal, findings, done) }
-    invariant if is_sure {
+    invariant if should_succeed {
       total_revised_share(revalued) <= most_growth(deal) * total_share(revalued)
     }
 
     prove every of_lot in shares { of_lot.sum() >= 0 }
     prove shares[i].sum() <= deal.price
     prove every share in shares[i] { share <= shares[i].sum() }
-    prove if is_sure { can_be_revalued(deal, findings, lot) }
+    prove if should_succeed { can_be_revalued(deal, findings, lot) }
     revalued.push(revalue(deal, findings, lot, shares[i]))
   }
 
