@@ -116,7 +116,7 @@ pub spec fn has_listed_treatments(deal: Deal, findings: Findings, lot: Lot) -> B
 // No stone is found to be worth more than a Value holds, or to have gained beyond `most_growth`.
 pub spec fn has_gains_that_fit(deal: Deal, findings: Findings, lot: Lot) -> Bool {
   every stone in lot.stones {
-    regraded = stone.regraded(finding_for(stone, findings), deal.weight_tolerance)
+    regraded = stone.regraded(findings.get(stone.id) else Finding {}, deal.weight_tolerance)
     found = listed_value(deal.grid, regraded, lot.premium)
     fits(found) and found <= most_growth(deal) * listed_value(deal.grid, stone, lot.premium)
   }
