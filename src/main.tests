@@ -98,6 +98,16 @@ test "a statement with a mixed set, a fake, a gain and a weight in thousandths" 
   })
 }
 
+test "the statement says which member the laboratory rejected" with scenarios {
+  with_sample(() => {
+    printed = run_with_findings(`{"R1": {"matches_set": false}, "R2": {}}`).stdout
+    expect printed.contains("0.800 ct heated    doesn't match its set")
+    expect printed.contains("0.820 ct heated    as described")
+    expect run_with_findings(`{"R1": {"weight": 0.85, "matches_set": false}}`).stdout
+      .contains("0.800 ct heated    0.850 ct heated, doesn't match its set")
+  })
+}
+
 test "with no findings, nothing is owed" with scenarios {
   with_sample(() => {
     expect run_with_findings(`{}`).stdout
