@@ -20,6 +20,9 @@ pub data RevaluedStone {
   revised_share: Money,
 }
 
+// True if the stone was tested, and its report bears out all that the seller said of it.
+pub fn RevaluedStone.is_confirmed(self) -> Bool { @is_tested and @regraded == @described }
+
 pub fn revalue(deal: Deal, findings: Findings, lot: Lot, shares: [Money]) -> RevaluedLot {
   require shares.size == lot.stones.size, every share in shares { share >= 0 }
 
@@ -152,6 +155,7 @@ pub spec fn RevaluedLot.is_revaluation_of(self, lot: Lot, deal: Deal, findings: 
   @name == lot.name
     and @stones.map(stone => stone.described) == lot.stones
     and @is_regraded_by(deal, findings)
+    and @is_true_to_the_reports(deal, findings)
     and @has_earned_its_standing(lot, findings)
     and @has_a_true_reason(lot, findings)
     and @is_priced_by_its_standing(lot, deal.grid)
@@ -166,6 +170,15 @@ spec fn RevaluedLot.is_regraded_by(self, deal: Deal, findings: Findings) -> Bool
     } else {
       stone.regraded == stone.described
     }
+  }
+}
+
+// No stone passes for confirmed unless it has a report, and nothing in it goes against the seller.
+spec fn RevaluedLot.is_true_to_the_reports(self, deal: Deal, findings: Findings) -> Bool {
+  every stone in @stones {
+    stone.is_tested == findings.has(stone.described.id)
+      and stone.is_confirmed()
+        == (stone.is_tested and stone.described.is_as_described(findings, deal.weight_tolerance))
   }
 }
 

@@ -43,7 +43,7 @@ fn stone_table(settled: Settlement) -> Text {
 
 fn counted_grade(stone: RevaluedStone) -> Text {
   if not stone.is_tested { return "not tested" }
-  if stone.regraded == stone.described { "as described" } else { grade(stone.regraded) }
+  if stone.is_confirmed() { "as described" } else { grade(stone.regraded) }
 }
 
 fn set_row(lot: RevaluedLot) -> List<Text>? {
