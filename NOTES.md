@@ -37,8 +37,8 @@ SPEC.md leaves these open. Each says what the program does today.
 - A set that breaks in several ways is given the first of these reasons: the laboratory's verdict,
   the required treatment, mixed treatments, the least weight, the spread. A stone with both grounds
   for return is given the worse treatment.
-- The statement's "Counted" column is only about weight and treatment. A member that the laboratory
-  rejects can read "as described" there, and the verdict is under "Sets".
+- In the statement's "Counted" column, a member that the laboratory rejects reads "doesn't match its
+  set". A stone reads "as described" if it has a report, even an empty one, with nothing against it.
 - Names and treatments are compared exactly, and no two stones or sets may share a name.
 - A deal is refused if it has no stones, a stone that the grid values at 0 as described, or a set
   that breaks its own terms as described. A stone may be *found* worthless, by a rate of 0.

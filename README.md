@@ -91,6 +91,8 @@ quadrillion. Beyond that, a deal may be refused as too large, but what follows h
 - A weight within the tolerance counts as the described weight, for pricing, matching and returns.
   A single or a set with no other difference keeps its shares and isn't returnable, and a parcel
   with no other difference has no refund.
+- A stone is marked as tested exactly if it has a report, as rejected exactly if that says it doesn't
+  match its set, and as confirmed exactly if nothing in it differs, beyond the tolerance.
 - A stone that's as described keeps its share, unless its own set loses a premium.
 - A set keeps its premium exactly while its members meet the terms and the laboratory rejects none.
   The reason given for a broken set is true.
@@ -106,7 +108,7 @@ quadrillion. Beyond that, a deal may be refused as too large, but what follows h
 ## What's only tested
 
 - Who gets the odd cents, and which way half a cent is rounded.
-- Which reason is given for a set that breaks in several ways, and whether a stone is marked as tested.
+- Which reason is given for a set that breaks in several ways.
 - Which problem a refusal names, and its wording.
 - All of the command: reading the files, printing the statement, the exit codes, and that it doesn't
   panic. A number's range, such as a weight's being above 0, is checked as the file is read.

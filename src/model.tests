@@ -136,6 +136,7 @@ fn revalued(parcel: Parcel, group: Group, cents: Int) -> RevaluedLot {
     described: group.stones[i],
     regraded: counted(parcel, group.stones[i]),
     is_tested: parcel.findings.keys().has(group.stones[i].id),
+    is_rejected: parcel.findings.get(group.stones[i].id)?.matches_set == false,
     described_value: Value.units(before[i]),
     regraded_value: Value.units(after[i]),
     share: Money.units(shares[i]),

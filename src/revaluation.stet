@@ -14,6 +14,7 @@ pub data RevaluedStone {
   described: Stone,
   regraded: Stone,
   is_tested: Bool,
+  is_rejected: Bool,  // The laboratory says that it doesn't match its set.
   described_value: Value,
   regraded_value: Value,
   share: Money,
@@ -21,7 +22,9 @@ pub data RevaluedStone {
 }
 
 // True if the stone was tested, and its report bears out all that the seller said of it.
-pub fn RevaluedStone.is_confirmed(self) -> Bool { @is_tested and @regraded == @described }
+pub fn RevaluedStone.is_confirmed(self) -> Bool {
+  @is_tested and not @is_rejected and @regraded == @described
+}
 
 pub fn revalue(deal: Deal, findings: Findings, lot: Lot, shares: [Money]) -> RevaluedLot {
   require shares.size == lot.stones.size, every share in shares { share >= 0 }
@@ -47,6 +50,7 @@ pub fn revalue(deal: Deal, findings: Findings, lot: Lot, shares: [Money]) -> Rev
   for i, described in lot.stones {
     invariant revalued.map(stone => stone.regraded) == regraded[..i]
     invariant revalued.map(stone => stone.described) == lot.stones[..i]
+    invariant every stone in revalued { stone.is_true_to_its_report(deal, findings) }
     invariant every stone in revalued { stone.is_scaled(deal.grid, lot.premium, kept_premium) }
     invariant every stone in revalued {
       if stone.regraded == stone.described and kept_premium == lot.premium { stone.is_unchanged() }
@@ -86,6 +90,7 @@ pub fn revalue(deal: Deal, findings: Findings, lot: Lot, shares: [Money]) -> Rev
       described,
       regraded: regraded[i],
       is_tested: findings.has(described.id),
+      is_rejected: not finding_for(described, findings).matches_set,
       described_value,
       regraded_value,
       share: shares[i],
@@ -155,7 +160,7 @@ pub spec fn RevaluedLot.is_revaluation_of(self, lot: Lot, deal: Deal, findings: 
   @name == lot.name
     and @stones.map(stone => stone.described) == lot.stones
     and @is_regraded_by(deal, findings)
-    and @is_true_to_the_reports(deal, findings)
+    and @stones.all(stone => stone.is_true_to_its_report(deal, findings))
     and @has_earned_its_standing(lot, findings)
     and @has_a_true_reason(lot, findings)
     and @is_priced_by_its_standing(lot, deal.grid)
@@ -170,15 +175,6 @@ spec fn RevaluedLot.is_regraded_by(self, deal: Deal, findings: Findings) -> Bool
     } else {
       stone.regraded == stone.described
     }
-  }
-}
-
-// No stone passes for confirmed unless it has a report, and nothing in it goes against the seller.
-spec fn RevaluedLot.is_true_to_the_reports(self, deal: Deal, findings: Findings) -> Bool {
-  every stone in @stones {
-    stone.is_tested == findings.has(stone.described.id)
-      and stone.is_confirmed()
-        == (stone.is_tested and stone.described.is_as_described(findings, deal.weight_tolerance))
   }
 }
 
@@ -221,6 +217,14 @@ spec fn RevaluedLot.spares_stones_as_described(
       stone.is_unchanged()
     }
   }
+}
+
+// No stone passes for confirmed unless it has a report, and nothing in it goes against the seller.
+spec fn RevaluedStone.is_true_to_its_report(self, deal: Deal, findings: Findings) -> Bool {
+  @is_tested == findings.has(@described.id)
+    and @is_rejected == (findings.get(@described.id)?.matches_set == false)
+    and @is_confirmed()
+      == (@is_tested and @described.is_as_described(findings, deal.weight_tolerance))
 }
 
 // The share has moved in proportion to the stone's value on the grid, to the nearest cent.

@@ -43,7 +43,12 @@ fn stone_table(settled: Settlement) -> Text {
 
 fn counted_grade(stone: RevaluedStone) -> Text {
   if not stone.is_tested { return "not tested" }
-  if stone.is_confirmed() { "as described" } else { grade(stone.regraded) }
+  if stone.is_confirmed() { return "as described" }
+
+  var differences = List<Text>()
+  if stone.regraded != stone.described { differences.push(grade(stone.regraded)) }
+  if stone.is_rejected { differences.push("doesn't match its set") }
+  differences.join(", ")
 }
 
 fn set_row(lot: RevaluedLot) -> List<Text>? {

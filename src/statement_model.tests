@@ -44,6 +44,11 @@ pub fn expected_statement(parcel: Parcel, outcome: Outcome, returned: [Text]) ->
 fn stone_row(parcel: Parcel, stone: RevaluedStone, set_name: Str) -> List<Text> {
   sold = grade(stone.described)
   var counted = grade(stone.regraded)
+  if parcel.findings.get(stone.described.id)?.matches_set == false {
+    verdict = "doesn't match its set"
+    counted = if counted == sold { verdict } else { "{counted}, {verdict}" }
+  }
+
   if counted == sold { counted = "as described" }
   if not parcel.findings.has(stone.described.id) { counted = "not tested" }
   [stone.described.id, set_name, sold, counted, money(stone.share), money(stone.revised_share)]
