@@ -203,3 +203,22 @@ test "a name can't forge a line from the set, return or refund lines, or a refus
     expect run_command("deal findings --return O2").stderr.lines().size == 1
   })
 }
+
+test "a stone's id can't pass for the total or the refund" with scenarios {
+  with_sample(() => {
+    with_total = run_with_deal_changed("S3", "Total").stdout
+    expect with_total.lines().count(line => line.starts_with("Total")) == 1
+    with_refund = run_with_deal_changed("S3", "Refund if every stone is kept: 0.00").stdout
+    expect with_refund.lines().count(line => line.starts_with("Refund")) == 1
+  })
+}
+
+test "a stone that stays can't pass for one that's returnable" with scenarios {
+  with_sample(() => {
+    for id in ["S1 ", `S1\u200f`] {
+      printed = run_with_deal_changed("S3", id).stdout
+      expect printed.lines().count(line => line.trim().starts_with("S1 ") and line.contains(" ct "))
+        == 1
+    }
+  })
+}
