@@ -1,0 +1,104 @@
+// Tries awkward names in each place that the statement prints one, and looks at it as a reader
+// would.
+import unicode
+import ./deal { Deal, MatchedSet }
+import ./grid { Band }
+import ./matching { Terms }
+import ./settlement { settle }
+import ./statement
+import ./stones { Finding, Findings, Name, Stone }
+
+type Role = single | set | member | treatment
+
+const pieces: List<Text> = [
+  "",
+  "A",
+  "Total",
+  " ",
+  ", ",
+  ": ",
+  "\"",
+  "\\",
+  `u{a}`,
+  "\n",
+  "\u{a0}",
+  "\u{200f}",
+  "\u{3164}",
+  "\u{fffd}",
+]
+
+fn awkward_names() -> List<Name> {
+  pairs = pieces.flat_map(first => pieces.map(second => first + second))
+  Set.of(pairs.flat_map(pair => [pair, "A{pair}", "{pair}A", "A{pair}A", "\"A{pair}\""]))
+    .filter_map(text => Name.of(text))
+}
+
+// Every stone loses half its weight, and all go back, so that each part of the statement has names.
+fn statement_naming(role: Role, name: Name) -> Text {
+  var names: List<Name> = ["single", "set", "member", "treatment"]
+  names[Int(role)] = name
+  [single, set, member, treatment] = names else panic("there's a name for each role")
+
+  stones = [single, member, "partner"].map(id => Stone { id, weight: 2, treatment })
+  var agreed = Deal { price: 9, weight_tolerance: 0, max_loss_percent: 0, grid: Map() }
+  agreed.grid[treatment] = [Band { from: 0, per_carat: 1 }]
+  agreed.singles = [stones[0]]
+  agreed.sets = [
+    MatchedSet {
+      name: set,
+      premium_percent: 0,
+      terms: Terms { max_spread: 0 },
+      stones: stones[1..],
+    },
+  ]
+
+  findings: Findings = Map.of(stones, stone => (stone.id, Finding { weight: 1 }))
+  statement.write(settle(agreed, findings), Set.of([single, set]))
+}
+
+// A reader sees no invisible character, takes any space for a plain one, and can't count a gap.
+fn cells_seen(line: Str) -> List<Text> {
+  var seen = ""
+  for char in line.chars {
+    if not unicode.is_default_ignorable(char) {
+      seen.push_char(if char.is_space() { ' ' } else { char })
+    }
+  }
+
+  seen.split_text("  ").map(cell => "{cell.trim()}").filter(cell => not cell.is_empty())
+}
+
+// What a reader finds their way by: how many cells a line has, and its first word if that's at the
+// margin.
+fn outline(printed: Str) -> List<(Str, Int)> {
+  printed.lines().map(line => (line.cut(' ').0, cells_seen(line).size))
+}
+
+test "no name adds a line or a column, or is written at the margin" {
+  role = each(Role.all)
+  usual = statement_naming(role, "usual")
+  for name in awkward_names() {
+    expect (name, outline(statement_naming(role, name))) == (name, outline(usual))
+  }
+}
+
+test "no two names look the same on any line that has them" {
+  role = each(Role.all)
+  names = awkward_names()
+  statements = names.map(name => statement_naming(role, name).lines().map(cells_seen))
+  for at, usual in statement_naming(role, "usual").lines() {
+    if usual.contains("usual") {
+      expect Set.of(statements.map(lines => lines[at])).size == names.size
+    }
+  }
+}
+
+test "no name passes for a second lot or an amount in the line about a return" {
+  role = each(Role.single, :set)
+  for name in awkward_names() {
+    line = statement_naming(role, name).lines().last() else panic("a statement has lines")
+    parts = line.replace(`\\`, "").replace(`\"`, "").split('"').list()
+    unquoted = List.filled_by((parts.size + 1) / 2, i => parts[2 * i]).join("")
+    expect (name, unquoted.count(","), unquoted.count(":")) == (name, 1, 1)
+  }
+}
