@@ -40,6 +40,10 @@ SPEC.md leaves these open. Each says what the program does today.
 - In the statement's "Counted" column, a member that the laboratory rejects reads "doesn't match its
   set". A stone reads "as described" if it has a report, even an empty one, with nothing against it.
 - Names and treatments are compared exactly, and no two stones or sets may share a name.
+- The statement indents each row that starts with a name. It quotes a name that has a comma, a colon,
+  a quote, a backslash, a stray space or an invisible character, and spells the last two out where
+  needed, as in `"S1\u{200f}"`. `--return` takes the name itself. Letters that only look alike, such
+  as a Latin and a Cyrillic O, are printed as they are.
 - A deal is refused if it has no stones, a stone that the grid values at 0 as described, or a set
   that breaks its own terms as described. A stone may be *found* worthless, by a rate of 0.
 - A treatment that the grid doesn't list is refused, whether described or found.

@@ -76,19 +76,19 @@ test "a statement with a mixed set, a fake, a gain and a weight in thousandths" 
     )
     expect run_command("deal findings --return fake") == CommandResult {
       stdout: """
-        Stone  Set  Described      Counted            Share   Revised
-        fake        1.000 ct none  1.000 ct glass    400.00      0.00
-        edge        1.000 ct none  0.875 ct none     400.00    350.00
-        gain        0.400 ct oil   0.400 ct none      40.00    160.00
-        D1     duo  2.000 ct none  as described      810.00    800.00
-        D2     duo  2.000 ct oil   1.994 ct oil      202.50    199.40
-        Total                                      1,852.50  1,509.40
+        Stone   Set  Described      Counted            Share   Revised
+          fake       1.000 ct none  1.000 ct glass    400.00      0.00
+          edge       1.000 ct none  0.875 ct none     400.00    350.00
+          gain       0.400 ct oil   0.400 ct none      40.00    160.00
+          D1    duo  2.000 ct none  as described      810.00    800.00
+          D2    duo  2.000 ct oil   1.994 ct oil      202.50    199.40
+        Total                                       1,852.50  1,509.40
 
         Sets:
-        duo  loses its premium: a member is too light
+          duo  loses its premium: a member is too light
 
         Returnable:
-        fake  has a worse treatment than described
+          fake  has a worse treatment than described
 
         Refund if every stone is kept: 343.10
         Refund on returning fake: 400.00

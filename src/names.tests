@@ -8,6 +8,16 @@ import ./settlement { settle }
 import ./statement
 import ./stones { Finding, Findings, Name, Stone }
 
+test shown {
+  "GIA 2141-438"  => "GIA 2141-438"
+  "Türkis 青玉"   => "Türkis 青玉"
+  "S1 "           => `"S1 "`
+  "S1\u{200f}"    => `"S1\u{200f}"`
+  "lot 4: ovals"  => `"lot 4: ovals"`
+  "heated,  oil"  => `"heated, \u{20}oil"`
+  `the "Star" \2` => `"the \"Star\" \\2"`
+}
+
 type Role = single | set | member | treatment
 
 const pieces: List<Text> = [

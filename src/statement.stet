@@ -1,7 +1,8 @@
-// Writes a settlement out for the two dealers to read. Every name goes through `format_table`,
-// which replaces control characters, so that a stone's id can't forge a line of the statement.
+// Writes a settlement out for the two dealers to read. Every name goes through `shown`, and none is
+// written at the margin, so that a name can't pass for a total, a refund or another name.
 import unicode { format_table }
 import ./amounts { Money }
+import ./names { shown }
 import ./returns { ReturnableLot }
 import ./revaluation { RevaluedLot, RevaluedStone }
 import ./settlement { Settlement }
@@ -18,16 +19,16 @@ pub fn write(settled: Settlement, returned: Set<Text>) -> Text {
 fn return_line(settled: Settlement, returned: Set<Text>) -> Text {
   if returned.is_empty() { return "" }
   refund = settled.refund_after_returning(returned)
-  format_table([["Refund on returning {returned.keys().join(", ")}: {money(refund)}"]], [])
+  "Refund on returning {returned.map(name => shown(name)).join(", ")}: {money(refund)}\n"
 }
 
 fn stone_table(settled: Settlement) -> Text {
   var rows: List<List<Text>> = [["Stone", "Set", "Described", "Counted", "Share", "Revised"]]
   for lot in settled.lots {
-    set_name: Text = if lot.standing is :single { "" } else { lot.name }
+    set_name: Text = if lot.standing is :single { "" } else { shown(lot.name) }
     for stone in lot.stones {
       rows.push([
-        stone.described.id,
+        row_label(stone.described.id),
         set_name,
         grade(stone.described),
         counted_grade(stone),
@@ -54,18 +55,19 @@ fn counted_grade(stone: RevaluedStone) -> Text {
 fn set_row(lot: RevaluedLot) -> List<Text>? {
   match lot.standing {
     :single => none
-    :matched => [lot.name, "keeps its premium"]
-    :broken(breach) => [lot.name, "loses its premium: {breach.message}"]
+    :matched => [row_label(lot.name), "keeps its premium"]
+    :broken(breach) => [row_label(lot.name), "loses its premium: {breach.message}"]
   }
 }
 
 fn returnable_rows(lot: ReturnableLot) -> List<List<Text>> {
-  lot.stones.map(stone => [stone.id, "{stone.ground.message}"])
+  lot.stones.map(stone => [row_label(stone.id), "{stone.ground.message}"])
 }
 
 fn section(title: Str, rows: [List<Text>]) -> Text {
   if rows.is_empty() { "\n{title}: none\n" } else { "\n{title}:\n{format_table(rows, [])}" }
 }
 
-fn grade(stone: Stone) -> Text { "{stone.weight} ct {stone.treatment}" }
+fn row_label(name: Str) -> Text { "  {shown(name)}" }
+fn grade(stone: Stone) -> Text { "{stone.weight} ct {shown(stone.treatment)}" }
 fn money(amount: Money) -> Text { amount.text().with_commas() }

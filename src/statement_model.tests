@@ -1,5 +1,5 @@
 // The statement that a model's outcome should print as. It has its own wording, digits and columns,
-// so that a slip in any of the real ones shows. It only lines up ASCII.
+// so that a slip in any of the real ones shows. It only takes ordinary names, in ASCII.
 import ./amounts { Money }
 import ./matching { Breach }
 import ./model { Outcome }
@@ -14,9 +14,9 @@ pub fn expected_statement(parcel: Parcel, outcome: Outcome, returned: [Text]) ->
   for lot in outcome.lots {
     set_name: Text = if lot.stones.size > 1 { lot.name } else { "" }
     stones.append(lot.stones.map(stone => stone_row(parcel, stone, set_name)))
-    if lot.standing is :matched { sets.push([lot.name, "keeps its premium"]) }
+    if lot.standing is :matched { sets.push(["  {lot.name}", "keeps its premium"]) }
     if lot.standing is :broken(breach) {
-      sets.push([lot.name, "loses its premium: {breach_words(breach)}"])
+      sets.push(["  {lot.name}", "loses its premium: {breach_words(breach)}"])
     }
   }
 
@@ -24,7 +24,9 @@ pub fn expected_statement(parcel: Parcel, outcome: Outcome, returned: [Text]) ->
 
   var returnable = List<List<Text>>()
   for lot in outcome.returnable {
-    for stone in lot.stones { returnable.push([stone.id, "{ground_words(stone.ground)}"]) }
+    for stone in lot.stones {
+      returnable.push(["  {stone.id}", "{ground_words(stone.ground)}"])
+    }
   }
 
   var text = columns(stones, left_aligned: 4)
@@ -51,7 +53,14 @@ fn stone_row(parcel: Parcel, stone: RevaluedStone, set_name: Str) -> List<Text> 
 
   if counted == sold { counted = "as described" }
   if not parcel.findings.has(stone.described.id) { counted = "not tested" }
-  [stone.described.id, set_name, sold, counted, money(stone.share), money(stone.revised_share)]
+  [
+    "  {stone.described.id}",
+    set_name,
+    sold,
+    counted,
+    money(stone.share),
+    money(stone.revised_share),
+  ]
 }
 
 table breach_words(breach: Breach) -> Str {
