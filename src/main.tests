@@ -222,3 +222,10 @@ test "a stone that stays can't pass for one that's returnable" with scenarios {
     }
   })
 }
+
+test "one very long id doesn't make a huge statement" with scenarios {
+  with_sample(() => {
+    printed = run_with_deal_changed("S3", "x".repeat(10_000)).stdout
+    expect 10_000 < printed.size < 10_000 + 2 * sample_statement.size
+  })
+}
