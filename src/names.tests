@@ -44,20 +44,24 @@ fn awkward_names() -> List<Name> {
 }
 
 // Every stone loses half its weight, and all go back, so that each part of the statement has names.
-fn statement_naming(role: Role, name: Name) -> Text {
+fn statement_naming(role: Role, name: Name, partners: Size = 1) -> Text {
   var names: List<Name> = ["single", "set", "member", "treatment"]
   names[Int(role)] = name
   [single, set, member, treatment] = names else panic("there's a name for each role")
 
-  stones = [single, member, "partner"].map(id => Stone { id, weight: 2, treatment })
+  stones = [single, member].map(id => Stone { id, weight: 2, treatment })
+    + List.filled_by(partners, i => Stone { id: "partner {i}", weight: 2, treatment: "plain" })
   var agreed = Deal { price: 9, weight_tolerance: 0, max_loss_percent: 0, grid: Map() }
-  agreed.grid[treatment] = [Band { from: 0, per_carat: 1 }]
+  for stone in stones {
+    agreed.grid[stone.treatment] = [Band { from: 0, per_carat: 1 }]
+  }
+
   agreed.singles = [stones[0]]
   agreed.sets = [
     MatchedSet {
       name: set,
       premium_percent: 0,
-      terms: Terms { max_spread: 0 },
+      terms: Terms { max_spread: 0, same_treatment: false },
       stones: stones[1..],
     },
   ]
@@ -111,4 +115,14 @@ test "no name passes for a second lot or an amount in the line about a return" {
     unquoted = List.filled_by((parts.size + 1) / 2, i => parts[2 * i]).join("")
     expect (name, unquoted.count(","), unquoted.count(":")) == (name, 1, 1)
   }
+}
+
+// The most is four times, for the treatment: two stones have it, both as described and as counted.
+test "a long name is written a few times at most, however many stones there are" {
+  role = each(Role.all)
+
+  // An accent that combines with the letter before it takes up bytes but no width.
+  tail = each("x", "\u{301}").repeat(1000)
+  sizes = ["A", "A{tail}"].map(name => statement_naming(role, name, partners: 100).size)
+  expect tail.size <= sizes[1] - sizes[0] <= 4 * tail.size
 }
