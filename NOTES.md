@@ -44,6 +44,8 @@ SPEC.md leaves these open. Each says what the program does today.
   a quote, a backslash, a stray space or an invisible character, and spells the last two out where
   needed, as in `"S1\u{200f}"`. `--return` takes the name itself. Letters that only look alike, such
   as a Latin and a Cyrillic O, are printed as they are.
+- A name may have any length. A cell of over 200 bytes doesn't widen its column, and a set's name that
+  long is written beside its first member only, with a ditto mark (") beside the others.
 - A deal is refused if it has no stones, a stone that the grid values at 0 as described, or a set
   that breaks its own terms as described. A stone may be *found* worthless, by a rate of 0.
 - A treatment that the grid doesn't list is refused, whether described or found.

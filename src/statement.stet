@@ -1,12 +1,16 @@
 // Writes a settlement out for the two dealers to read. Every name goes through `shown`, and none is
 // written at the margin, so that a name can't pass for a total, a refund or another name.
-import unicode { format_table }
+import unicode { Align, display_width, pad_end, pad_start }
 import ./amounts { Money }
 import ./names { shown }
 import ./returns { ReturnableLot }
 import ./revaluation { RevaluedLot, RevaluedStone }
 import ./settlement { Settlement }
 import ./stones { Stone }
+
+// In bytes. A longer cell is written whole, but other rows neither make room for it nor repeat it,
+// or one name could be multiplied by the number of stones.
+const longest_ordinary_cell = 200
 
 pub fn write(settled: Settlement, returned: Set<Text>) -> Text {
   stone_table(settled)
@@ -26,10 +30,11 @@ fn stone_table(settled: Settlement) -> Text {
   var rows: List<List<Text>> = [["Stone", "Set", "Described", "Counted", "Share", "Revised"]]
   for lot in settled.lots {
     set_name: Text = if lot.standing is :single { "" } else { shown(lot.name) }
-    for stone in lot.stones {
+    ditto: Text = if set_name.size <= longest_ordinary_cell { set_name } else { "\"" }
+    for i, stone in lot.stones {
       rows.push([
         row_label(stone.described.id),
-        set_name,
+        if i == 0 { set_name } else { ditto },
         grade(stone.described),
         counted_grade(stone),
         money(stone.share),
@@ -39,7 +44,7 @@ fn stone_table(settled: Settlement) -> Text {
   }
 
   rows.push(["Total", "", "", "", money(settled.price), money(settled.revised_total)])
-  format_table(rows, [:left, :left, :left, :left, :right, :right])
+  columns(rows, [:left, :left, :left, :left, :right, :right])
 }
 
 fn counted_grade(stone: RevaluedStone) -> Text {
@@ -65,7 +70,28 @@ fn returnable_rows(lot: ReturnableLot) -> List<List<Text>> {
 }
 
 fn section(title: Str, rows: [List<Text>]) -> Text {
-  if rows.is_empty() { "\n{title}: none\n" } else { "\n{title}:\n{format_table(rows, [])}" }
+  if rows.is_empty() { "\n{title}: none\n" } else { "\n{title}:\n{columns(rows, [:left, :left])}" }
+}
+
+fn columns(rows: [List<Text>], alignments: [Align]) -> Text {
+  var widths = List.filled(alignments.size, 0)
+  for row in rows {
+    for i, cell in row {
+      if cell.size <= longest_ordinary_cell { widths[i] = max(widths[i], display_width(cell)) }
+    }
+  }
+
+  var text = ""
+  for row in rows {
+    cells = List.filled_by(row.size, i => match alignments[i] {
+      :left => pad_end(row[i], widths[i])
+      :right => pad_start(row[i], widths[i])
+    })
+
+    text.add("{cells.join("  ").trim_end()}\n")
+  }
+
+  text
 }
 
 fn row_label(name: Str) -> Text { "  {shown(name)}" }

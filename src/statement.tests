@@ -1,5 +1,6 @@
 import ./draws { drawn_parcels }
 import ./model { expected_outcome }
+import ./samples { sample_deal }
 import ./settlement { settle }
 import ./statement_model { expected_statement }
 
@@ -10,4 +11,18 @@ test "the whole statement of a varied parcel is the model's" (seed: u32, choice:
     expect write(settle(parcel.deal, parcel.findings), Set.of(returned))
       == expected_statement(parcel, outcome, returned)
   }
+}
+
+test "columns line up by what's seen, and don't make room for a very long cell" {
+  long = "x".repeat(201)
+  expect columns([["青玉", "1"], ["Ru\u{308}b", "22"], [long, "3"]], [:left, :right])
+    == "青玉   1\nRu\u{308}b   22\n{long}   3\n"
+}
+
+test "a set's very long name is written beside its first member only" {
+  var agreed = copy sample_deal()
+  agreed.sets[0].name = "x".repeat(201)
+  lines = write(settle(agreed, Map()), Set()).lines()
+  expect lines[4].starts_with("  L    {agreed.sets[0].name}  1.000 ct")
+  expect lines[5].starts_with("  R    \"    1.000 ct")
 }
