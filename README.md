@@ -38,14 +38,12 @@ and `"matches_set": false`. Whatever is left out, even a whole stone, stands as 
 
 ## The library
 
-`settle` takes the same data as Stet values, and fails with a `Problem` if it refuses them. From a
-module in src/:
+Add it to a Stet project with `stet add DIR dealer/regrade`, where DIR is this folder and `dealer` is
+any scope that you choose. [regrade.stet](regrade.stet) is its one public module. `settle` takes the
+same data as Stet values, and fails with a `Problem` if it refuses them.
 
 ```stet
-import ./deal { Deal }
-import ./grid { Band, Grid }
-import ./settlement { settle }
-import ./stones { Finding, Stone }
+import dealer/regrade { Band, Deal, Finding, Grid, Stone, settle }
 
 test "a stone falls below the two-carat jump" {
   var prices: Grid = Map()

@@ -85,7 +85,7 @@ pub spec fn Deal.is_valid(self) -> Bool {
     and every set in @sets { set.terms.are_met_by(set.stones) }
 }
 
-pub fn Deal.validate(self) {
+pub fn Deal.validate(self) fails Problem {
   claim succeeds == @is_valid()
 
   if @singles.is_empty() and @sets.is_empty() { fail Problem.no_stones }

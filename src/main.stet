@@ -2,12 +2,9 @@
 import cli
 import io
 import json { Json }
+import regrade { Deal, Findings, Problem, settle }
 import system
-import ./deal { Deal }
-import ./problems { Problem }
-import ./settlement { settle }
 import ./statement
-import ./stones { Findings }
 
 // Adjusts the price of a parcel of gems after the laboratory has reported on it.
 data Options {

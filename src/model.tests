@@ -1,5 +1,6 @@
 // Compares `settle` with a slow model, written from README.md and NOTES.md. The model fills in the
 // library's records, so that answers are compared whole, but calls none of its functions.
+import regrade { settle }
 import ./amounts { Money, Percent, Value }
 import ./deal { MatchedSet }
 import ./draws { drawn_parcels }
@@ -7,7 +8,6 @@ import ./matching { Breach }
 import ./returns { Ground, ReturnableLot, ReturnableStone }
 import ./revaluation { RevaluedLot, RevaluedStone, Standing }
 import ./samples { Parcel }
-import ./settlement { settle }
 import ./stones { Stone }
 import ./worlds { World }
 

@@ -1,10 +1,10 @@
 // Tries awkward names in each place that the statement prints one, and looks at it as a reader
 // would.
+import regrade { settle }
 import unicode
 import ./deal { Deal, MatchedSet }
 import ./grid { Band }
 import ./matching { Terms }
-import ./settlement { settle }
 import ./statement
 import ./stones { Finding, Findings, Name, Stone }
 

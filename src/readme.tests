@@ -1,8 +1,5 @@
 // The example in README.md.
-import ./deal { Deal }
-import ./grid { Band, Grid }
-import ./settlement { settle }
-import ./stones { Finding, Stone }
+import regrade { Band, Deal, Finding, Grid, Stone, settle }
 
 test "a stone falls below the two-carat jump" {
   var prices: Grid = Map()

@@ -1,8 +1,8 @@
 // Puts one flaw into a parcel that's otherwise accepted, and expects a refusal that names it.
+import regrade { Settlement, settle }
 import ./draws { drawn_parcels }
 import ./grid { Band }
 import ./samples { Parcel }
-import ./settlement { Settlement, settle }
 import ./stones { Finding, Name, Stone }
 
 fn Parcel.settled(self) -> Settlement { settle(@deal, @findings) }

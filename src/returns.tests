@@ -1,5 +1,5 @@
+import regrade { settle }
 import ./samples { sample_deal, stone }
-import ./settlement { settle }
 import ./stones { Finding }
 
 fn returnable(findings: [(Text, Finding)], deal: Deal = sample_deal()) -> Text {

@@ -1,12 +1,8 @@
 // Writes a settlement out for the two dealers to read. Every name goes through `shown`, and none is
 // written at the margin, so that a name can't pass for a total, a refund or another name.
+import regrade { Money, ReturnableLot, RevaluedLot, RevaluedStone, Settlement, Stone }
 import unicode { Align, display_width, pad_end, pad_start }
-import ./amounts { Money }
 import ./names { shown }
-import ./returns { ReturnableLot }
-import ./revaluation { RevaluedLot, RevaluedStone }
-import ./settlement { Settlement }
-import ./stones { Stone }
 
 // In bytes. A longer cell is written whole, but other rows neither make room for it nor repeat it,
 // or one name could be multiplied by the number of stones.

@@ -1,7 +1,7 @@
+import regrade { settle }
 import ./draws { drawn_parcels }
 import ./model { expected_outcome }
 import ./samples { sample_deal }
-import ./settlement { settle }
 import ./statement_model { expected_statement }
 
 test "the whole statement of a varied parcel is the model's" (seed: u32, choice: u8) {

@@ -1,5 +1,5 @@
-import ./samples { sample_deal }
-import ./stones { Finding }
+import ./src/samples { sample_deal }
+import ./src/stones { Finding }
 
 fn settled(findings: [(Text, Finding)], price: Price = 8000) -> Settlement {
   settle(sample_deal(price), Map.of_pairs(findings))

@@ -1,13 +1,52 @@
-// The library's entry point: settles a deal against the laboratory's findings.
-import ./amounts { Money, Price, fits }
-import ./deal { Deal, Lot, MatchedSet, are_told_apart, lots_are_told_apart }
-import ./problems { Problem }
-import ./returns { ReturnableLot, is_returnable, lists_returnable_lots, returnable_lots }
-import ./revaluation {
-  RevaluedLot, can_be_revalued, has_gains_that_fit, has_listed_treatments, most_growth, revalue,
+// The library: settles a deal against the laboratory's findings.
+pub module
+
+import ./src/amounts { fits }
+import ./src/deal { are_told_apart, lots_are_told_apart }
+import ./src/grid
+import ./src/matching
+import ./src/problems
+import ./src/returns { is_returnable, lists_returnable_lots, returnable_lots }
+import ./src/revaluation {
+  can_be_revalued, has_gains_that_fit, has_listed_treatments, most_growth, revalue,
 }
-import ./shares { are_fair_shares, is_worth_something, lot_value, parcel_value, spread_price }
-import ./stones { Findings }
+import ./src/shares { are_fair_shares, is_worth_something, lot_value, parcel_value, spread_price }
+import ./src/stones
+
+// What a caller passes in.
+pub type Deal = deal.Deal
+pub type MatchedSet = deal.MatchedSet
+pub type Members = deal.Members
+pub type Lot = deal.Lot
+pub type Terms = matching.Terms
+pub type Grid = grid.Grid
+pub type Bands = grid.Bands
+pub type Band = grid.Band
+pub type Stone = stones.Stone
+pub type Name = stones.Name
+pub type Findings = stones.Findings
+pub type Finding = stones.Finding
+
+// What it gets back, in a Settlement or as a failure.
+pub type RevaluedLot = revaluation.RevaluedLot
+pub type RevaluedStone = revaluation.RevaluedStone
+pub type Standing = revaluation.Standing
+pub type Breach = matching.Breach
+pub type ReturnableLot = returns.ReturnableLot
+pub type ReturnableStone = returns.ReturnableStone
+pub type Ground = returns.Ground
+pub type Problem = problems.Problem
+
+// The quantities in both.
+pub type Money = amounts.Money
+pub type Price = amounts.Price
+pub type Value = amounts.Value
+pub type Carats = amounts.Carats
+pub type Weight = amounts.Weight
+pub type WeightLimit = amounts.WeightLimit
+pub type Percentage = amounts.Percentage
+pub type Percent = amounts.Percent
+pub type LossPercent = deal.LossPercent
 
 pub type Settlement {
   pub readonly price: Price,
@@ -31,7 +70,7 @@ pub type Settlement {
   // The buyer never gets back more than was paid, and is never asked for more.
   claim 0 <= @refund <= @price
 
-pub fn settle(deal: Deal, findings: Findings) -> Settlement {
+pub fn settle(deal: Deal, findings: Findings) -> Settlement fails Problem {
   // What's valid is settled, unless it's too large to work out, and nothing else is.
   spec is_valid = deal.is_valid()
     and are_for_these_stones(findings, deal.lots())
@@ -95,7 +134,7 @@ pub fn settle(deal: Deal, findings: Findings) -> Settlement {
 
 // Returns all that the seller owes if the buyer sends back these singles and sets. They are
 // refunded their original shares, and what's kept is settled as a smaller parcel would be.
-pub fn Settlement.refund_after_returning(self, names: Set<Text>) -> Money {
+pub fn Settlement.refund_after_returning(self, names: Set<Text>) -> Money fails Problem {
   claim never panics
   claim succeeds == every name in names { @returnable.any(lot => lot.name == name) }
   claim if succeeds {
