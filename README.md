@@ -19,7 +19,8 @@ laboratory has reported. The buyer gets a refund figure and a list of returnable
 The first run prints [sample/statement.txt](sample/statement.txt). The second adds the whole refund
 for sending back the stone S1 and the set `ovals`: their original shares, plus any net loss on the
 rest. The exit code is 1 if the deal, a finding or a return is refused, 2 if a file or the command
-line can't be read, and 3 if the output was lost.
+line can't be read, and 3 if the output was lost. A closed pipe, as with `| head`, ends it quietly
+with 141.
 
 Weights are in carats, with up to three places. Money and percentages have up to two.
 

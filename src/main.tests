@@ -187,6 +187,28 @@ test "a deal with a number out of range exits with 2" with scenarios {
   })
 }
 
+// The claims take these rules for granted, so loosening one would leave them all true.
+test "a deal is refused just outside each rule of its types" with scenarios {
+  with_sample(() => {
+    expect run_with_deal_changed(": 0.02,", ": -0.001,")
+      == refusal(2, "deal: weight_tolerance: can't be negative")
+    expect run_with_deal_changed(": 15,", ": -0.01,")
+      == refusal(2, "deal: sets[0].premium_percent: can't be negative")
+    expect run_with_deal_changed("S3", " ") == refusal(2, "deal: singles[2].id: can't be blank")
+    expect run_with_deal_changed(`"from": 0,`, `"from": 0.001,`)
+      == refusal(2, "deal: grid.unheated: must start from 0 carats and rise in weight")
+    expect run_with_deal_changed(`{"id": "R1", "weight": 0.80, "treatment": "heated"},`, "")
+      == refusal(2, "deal: sets[1].stones: must have at least two stones")
+  })
+}
+
+test "a set whose terms give no least weight has none" with scenarios {
+  with_sample(() => {
+    expect run_with_findings(`{"O1": {"weight": 0.001}, "O2": {"weight": 0.001}}`).stdout
+      .contains("ovals   keeps its premium")
+  })
+}
+
 test "a stone's id can't forge a line of the statement" with scenarios {
   with_sample(() => {
     printed = run_with_deal_changed("S3", `S3\nRefund: 9.99`).stdout

@@ -30,3 +30,7 @@ Refund if every stone is kept: 3,500,000.00
 Refund on returning suite: 13,500,000.00
 END
 test "$(grep -c 'lost more of its value' out)" = 200000
+
+# A reader that stops early ends the command quietly, but not as a success.
+{ "$PROGRAM" deal findings 2> err || echo $? > code; } | head -n 1 > /dev/null
+test "$(cat code err)" = 141
