@@ -11,6 +11,16 @@ SPEC.md leaves these open. Each says what the program does today.
 - **Does the tolerance hold across a price jump or a matching term?** Yes, since it "changes
   nothing". With 0.02 ct agreed, a stone sold as 2.00 ct and found at 1.98 ct is still priced and
   matched as 2.00 ct, though the market would pay much less for it.
+- **Should a set be matched on the laboratory's weights?** Today each member counts as described if
+  it's within the tolerance, and as found if not. So with 0.02 ct agreed and a spread of 0.03, a pair
+  sold as 1.00 and 1.00 and found at 1.02 and 1.04 counts as 1.00 and 1.04, and breaks, though it
+  really is matched. Using the found weights would let a tolerated difference decide the premium.
+- **May a set go back though it's worth more than described?** Today it may. If one of a heated pair
+  is found unheated, the set breaks, and the other's lost premium can make both returnable. The
+  alternative is to measure the loss on the whole set.
+- **Is about 9.2 billion enough for one stone or set?** In a currency such as the dong or the rupiah,
+  a fine sapphire can pass it, and the deal is refused until the grid is quoted in thousands. Wider
+  arithmetic would lift the limit.
 - **What are the matching terms?** Each set has its own: a greatest spread of weights, and optionally
   a least weight and a required treatment. Members share one treatment unless the terms waive that.
   The laboratory can also report that a member doesn't match, as it would for color or cut.
@@ -25,6 +35,8 @@ SPEC.md leaves these open. Each says what the program does today.
 7. The original shares are in proportion to the grid's values as described, apart from rounding.
 8. A name stands for one stone or one set, since returns are chosen by name.
 9. A valid deal is settled, unless it's too large to work out exactly.
+10. No name can pass for a total or a refund in the statement, and no stone reads "as described"
+    against its report.
 
 ## Other rules
 - A band starts at exactly its `from` weight, and its rate applies to the stone's whole weight.

@@ -94,7 +94,8 @@ quadrillion. Beyond that, a deal may be refused as too large, but what follows h
   match its set, and as confirmed exactly if nothing in it differs, beyond the tolerance.
 - A stone that's as described keeps its share, unless its own set loses a premium.
 - A set keeps its premium exactly while its members meet the terms and the laboratory rejects none.
-  The reason given for a broken set is true.
+  The reason given for a broken set is true. Both go by the weights that count, which aren't always
+  the laboratory's.
 - Each revised share follows the stone's value on the grid to the nearest cent, and the refund is
   as in step 4.
 - The returnable list has exactly the singles and sets of step 5, each under its own name, and the
@@ -114,7 +115,8 @@ quadrillion. Beyond that, a deal may be refused as too large, but what follows h
 
 Whole settlements, returns and printed statements are compared with a slow model (src/model.tests
 and src/statement_model.tests) on generated parcels. Those have up to four treatments, several price
-jumps, rates of 0, weights in thousandths and percentages in hundredths, but only ASCII names. A
-script settles a parcel of 200,000 stones.
+jumps, rates of 0, weights in thousandths and percentages in hundredths, but only ordinary names.
+Awkward and very long names are tried in each place that the statement prints one (src/names.tests).
+One script settles a parcel of 200,000 stones, and another uses the library from a separate project.
 
 NOTES.md has the choices made where the specification is silent.

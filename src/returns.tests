@@ -36,6 +36,13 @@ test "a lost premium counts as lost value" {
   expect returnable(unmatched, Deal { ..sample_deal(), max_loss_percent: 16.67 }) == ""
 }
 
+test "a member that's better than described can make its set returnable" {
+  var deal = copy sample_deal()
+  for edit member in deal.sets[0].stones { member.treatment = "heated" }
+  expect returnable([("L", Finding { treatment: "unheated" })], deal)
+    == "L with_its_set, R lost_value"
+}
+
 test "a ground doesn't depend on how a share was rounded" {
   expect returnable([("B", Finding { weight: 1 })], sample_deal(price: 0.01)) == "B lost_value"
 }

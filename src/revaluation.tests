@@ -43,6 +43,11 @@ test "weights within the tolerance don't break a set" {
   expect pair.standing == :matched and pair.revised_shares() == [960, 960]
 }
 
+test "a set is matched on the weights that count, even if the laboratory's are close enough" {
+  pair = pair_after(Finding { weight: 1.02 }, Finding { weight: 1.04 })
+  expect pair.standing == :broken(:too_far_apart)
+}
+
 test "a set that still matches has its premium on the new values" {
   pair = pair_after(Finding { weight: 1.03 })
   expect pair.standing == :matched and pair.revised_shares() == [988.80, 960]
