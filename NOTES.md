@@ -1,29 +1,7 @@
 # Notes
 
 ## Open questions for the owner
-SPEC.md leaves these open. Each says what the program does today.
-
-- **What makes a stone returnable?** Either the laboratory finds a treatment that the grid prices
-  below the described one, or the stone loses more than an agreed percentage of its value. A lost
-  premium counts toward that percentage, but a broken match is no ground by itself.
-- **Who gains when a stone is better than described?** Its gain offsets the other stones' losses,
-  but the buyer is never asked for more than the agreed price.
-- **Does the tolerance hold across a price jump or a matching term?** Yes, since it "changes
-  nothing". With 0.02 ct agreed, a stone sold as 2.00 ct and found at 1.98 ct is still priced and
-  matched as 2.00 ct, though the market would pay much less for it.
-- **Should a set be matched on the laboratory's weights?** Today each member counts as described if
-  it's within the tolerance, and as found if not. So with 0.02 ct agreed and a spread of 0.03, a pair
-  sold as 1.00 and 1.00 and found at 1.02 and 1.04 counts as 1.00 and 1.04, and breaks, though it
-  really is matched. Using the found weights would let a tolerated difference decide the premium.
-- **May a set go back though it's worth more than described?** Today it may. If one of a heated pair
-  is found unheated, the set breaks, and the other's lost premium can make both returnable. The
-  alternative is to measure the loss on the whole set.
-- **Is about 9.2 billion enough for one stone or set?** In a currency such as the dong or the rupiah,
-  a fine sapphire can pass it, and the deal is refused until the grid is quoted in thousands. Wider
-  arithmetic would lift the limit.
-- **What are the matching terms?** Each set has its own: a greatest spread of weights, and optionally
-  a least weight and a required treatment. Members share one treatment unless the terms waive that.
-  The laboratory can also report that a member doesn't match, as it would for color or cut.
+None.
 
 ## Rules that must always hold
 1. The stones' original shares add up exactly to the parcel price.
@@ -37,8 +15,28 @@ SPEC.md leaves these open. Each says what the program does today.
 9. A valid deal is settled, unless it's too large to work out exactly.
 10. No name can pass for a total or a refund in the statement, and no stone reads "as described"
     against its report.
+11. A replacement never counts for more than was paid for the stone that it replaces, and no offer
+    changes an original share.
+12. An accepted exchange leaves a lot that isn't returnable and, if it's a set, is whole and keeps
+    its premium. It never takes away an untested or as-described stone.
+13. A declined offer changes no figure and no right of return, and no offer changes another lot's
+    shares or right of return.
 
 ## Other rules
+- A stone is returnable if the laboratory finds a treatment that the grid prices below the described
+  one, or if it loses more than the agreed percentage of its value. A lost premium counts toward
+  that percentage, but a broken match is no ground by itself.
+- A stone that's better than described offsets the other stones' losses, unless it's a replacement.
+- The tolerance holds across a price jump or a matching term. With 0.02 ct agreed, a stone sold as
+  2.00 ct and found at 1.98 ct is still priced and matched as 2.00 ct.
+- A set is matched on the weights that count: as described within the tolerance, and as found beyond
+  it. So with 0.02 ct agreed and a spread of 0.03, a pair sold as 1.00 and 1.00 and found at 1.02 and
+  1.04 counts as 1.00 and 1.04, and breaks.
+- Loss is measured on each stone, so a set may go back though it's worth more than described. If one
+  of a heated pair is found unheated, the other's lost premium can make both returnable.
+- Each set has its own matching terms: a greatest spread of weights, and optionally a least weight
+  and a required treatment. Members share one treatment unless the terms waive that. The laboratory
+  can also report that a member doesn't match, as it would for color or cut.
 - A band starts at exactly its `from` weight, and its rate applies to the stone's whole weight.
 - The price is split among singles and sets, and then within each set. Odd cents go to the shares
   that rounding cut most, and on a tie to the earliest, with singles before sets.
@@ -62,7 +60,28 @@ SPEC.md leaves these open. Each says what the program does today.
   that breaks its own terms as described. A stone may be *found* worthless, by a rate of 0.
 - A treatment that the grid doesn't list is refused, whether described or found.
 - A finding is refused if it names no stone of the parcel, or says that a single doesn't match its
-  set. So is an unknown or repeated field in either file.
+  set. So is an unknown or repeated field in any file.
 - A single or a set that the grid values above about 9.2 billion is refused as too large to work out
-  exactly, and so is a stone that's found to be worth that much. Only the grid's ratios matter, so
-  such a grid can be quoted in thousands. Revised shares above about 92 quadrillion are refused too.
+  exactly, and so is a stone that's found to be worth that much. Only the grid's ratios matter, so a
+  grid in dong or rupiah can be quoted in thousands. Revised shares above about 92 quadrillion are
+  refused too.
+
+### Replacements
+- A replacement takes the old stone's place, id, description and original share. Its report stands
+  in for the whole of the old stone's, tolerance included, and its set is matched afresh on the
+  weights and treatments that count. Its revised share stops at the original share.
+- All the offers for one single or set stand or fall together. They're declined for the first of
+  these that applies: `nothing to put right`, `takes away a sound stone`, `the set would not match`,
+  `would be returnable`. Declining isn't a failure, and one member of a set may be exchanged alone.
+- A broken set has something to put right even if its premium is 0%. A stone that's better than
+  described isn't sound, so it may be exchanged if its lot has something to put right.
+- The shares, sets, returnable list, refund and `--return` go by the parcel after the accepted
+  exchanges. A new stone's id is never a name to return.
+- An offer is refused if it's keyed by anything but a stone of the parcel, or if a stone, a set or
+  another offer has its new id. That holds even if it would be declined.
+- The offers are also refused if their reports, all put in place of the old ones, would be refused
+  as findings. So the limits on size apply before a replacement's share is stopped at the original.
+  The findings have to be acceptable by themselves too, even for a stone that's replaced.
+- A replaced stone's Counted column reads `replaced by` and the new id. If there's any offer, even a
+  declined one, the statement lists each in the table's order, with the laboratory's own weight, and
+  gives the refund without the replacements.
