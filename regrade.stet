@@ -6,6 +6,7 @@ import ./src/deal { are_told_apart, lots_are_told_apart }
 import ./src/grid
 import ./src/matching
 import ./src/problems
+import ./src/replacements { exchanged, judge, replacements_in, with_offered_reports }
 import ./src/returns { is_returnable, lists_returnable_lots, returnable_lots }
 import ./src/revaluation {
   can_be_revalued, has_gains_that_fit, has_listed_treatments, most_growth, revalue,
@@ -26,6 +27,8 @@ pub type Stone = stones.Stone
 pub type Name = stones.Name
 pub type Findings = stones.Findings
 pub type Finding = stones.Finding
+pub type Offers = replacements.Offers
+pub type Offer = replacements.Offer
 
 // What it gets back, in a Settlement or as a failure.
 pub type RevaluedLot = revaluation.RevaluedLot
@@ -35,6 +38,9 @@ pub type Breach = matching.Breach
 pub type ReturnableLot = returns.ReturnableLot
 pub type ReturnableStone = returns.ReturnableStone
 pub type Ground = returns.Ground
+pub type Replacement = replacements.Replacement
+pub type Verdict = replacements.Verdict
+pub type Objection = replacements.Objection
 pub type Problem = problems.Problem
 
 // The quantities in both.
@@ -54,6 +60,9 @@ pub type Settlement {
   pub readonly revised_total: Money,
   pub readonly refund: Money,  // What the seller owes if the buyer keeps every stone.
   pub readonly returnable: List<ReturnableLot>,
+  // Every offer, in the order of the stones in `lots`.
+  pub readonly replacements: List<Replacement>,
+  pub readonly refund_without_replacements: Money,
 }
   claim total_share(@lots) == @price.units
   claim total_revised_share(@lots) == @revised_total.units
@@ -122,15 +131,49 @@ pub fn settle(deal: Deal, findings: Findings) -> Settlement fails Problem {
     no_set_is_split(deal, findings, revalued, listed, at)
   }
 
+  refund = refund_due(deal.price, revised_total)
   Settlement {
     price: deal.price,
     lots: revalued,
     revised_total,
-    // Gains offset losses, but the agreed price is the most that the buyer pays.
-    refund: max(deal.price - revised_total, 0),
+    refund,
     returnable,
+    replacements: [],
+    refund_without_replacements: refund,
   }
 }
+
+// Settles the parcel as it is after the exchanges that are accepted. Declining isn't a failure.
+pub fn settle_with_offers(deal: Deal, findings: Findings, offers: Offers) -> Settlement
+    fails Problem {
+  found = settle(deal, findings)
+  if offers.is_empty() { return found }
+
+  // No lot's revaluation depends on another's, so one trial serves for all the offers.
+  tried = settle(deal, with_offered_reports(findings, offers))
+
+  var lots = List<RevaluedLot>(), judged = List<Replacement>()
+  for i, lot in found.lots {
+    verdict = judge(deal, offers, lot, tried.lots[i])
+    lots.push(if verdict is :accepted { exchanged(tried.lots[i], offers) } else { lot })
+    judged.append(replacements_in(lot, offers, verdict))
+  }
+
+  revised_total = add_revised_shares(lots)
+  returnable = returnable_lots(deal, lots)
+  Settlement {
+    price: deal.price,
+    lots,
+    revised_total,
+    refund: refund_due(deal.price, revised_total),
+    returnable,
+    replacements: judged,
+    refund_without_replacements: found.refund,
+  }
+}
+
+// Gains offset losses, but the agreed price is the most that the buyer pays.
+fn refund_due(price: Price, revised_total: Money) -> Money { max(price - revised_total, 0) }
 
 // Returns all that the seller owes if the buyer sends back these singles and sets. They are
 // refunded their original shares, and what's kept is settled as a smaller parcel would be.

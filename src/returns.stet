@@ -27,7 +27,7 @@ pub fn returnable_lots(deal: Deal, lots: [RevaluedLot]) -> List<ReturnableLot> {
   returnable
 }
 
-fn as_returnable(deal: Deal, lot: RevaluedLot) -> ReturnableLot? {
+pub fn as_returnable(deal: Deal, lot: RevaluedLot) -> ReturnableLot? {
   claim if has_rates(deal, lot) { succeeds }
   claim if succeeds { (result is not none) == is_returnable(deal, lot) }
   claim if succeeds and result is some(returnable) {

@@ -4,7 +4,7 @@ import ./deal { Deal, Lot }
 import ./grid { Grid, appraise, appraise_as_described, listed_value }
 import ./matching { Breach }
 import ./problems { Problem }
-import ./stones { Finding, Findings, Stone }
+import ./stones { Finding, Findings, Name, Stone }
 
 pub type Standing = single | matched | broken(Breach)
 
@@ -19,6 +19,7 @@ pub data RevaluedStone {
   regraded_value: Value,
   share: Money,
   revised_share: Money,
+  replaced_by: Name? = none,  // The stone now in its place, whose report is the one that counts.
 }
 
 // True if the stone was tested, and its report bears out all that the seller said of it.

@@ -3,6 +3,7 @@ import ./amounts { Price, Weight }
 import ./deal { Deal, MatchedSet }
 import ./grid { Band, Grid }
 import ./matching { Terms }
+import ./replacements { Offer }
 import ./stones { Findings, Name, Stone }
 
 pub data Parcel { deal: Deal, findings: Findings }
@@ -21,6 +22,10 @@ pub fn sample_grid() -> Grid {
 
 pub fn stone(id: Name, weight: Weight, treatment: Name = "unheated") -> Stone {
   Stone { id, weight, treatment }
+}
+
+pub fn offer(id: Name, weight: Weight, treatment: Name = "unheated") -> Offer {
+  Offer { id, weight, treatment }
 }
 
 // The grid values A at 4,000, B at 900, C at 2,700, and L and R at 1,200 each, or 10,000 in all.
