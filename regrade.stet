@@ -6,7 +6,9 @@ import ./src/deal { are_told_apart, lots_are_told_apart }
 import ./src/grid
 import ./src/matching
 import ./src/problems
-import ./src/replacements { exchanged, judge, replacements_in, with_offered_reports }
+import ./src/replacements {
+  exchanged, judge, replacements_in, validate_new_ids, with_offered_reports,
+}
 import ./src/returns { is_returnable, lists_returnable_lots, returnable_lots }
 import ./src/revaluation {
   can_be_revalued, has_gains_that_fit, has_listed_treatments, most_growth, revalue,
@@ -42,6 +44,7 @@ pub type Replacement = replacements.Replacement
 pub type Verdict = replacements.Verdict
 pub type Objection = replacements.Objection
 pub type Problem = problems.Problem
+pub type OfferProblem = problems.OfferProblem
 
 // The quantities in both.
 pub type Money = amounts.Money
@@ -145,12 +148,17 @@ pub fn settle(deal: Deal, findings: Findings) -> Settlement fails Problem {
 
 // Settles the parcel as it is after the exchanges that are accepted. Declining isn't a failure.
 pub fn settle_with_offers(deal: Deal, findings: Findings, offers: Offers) -> Settlement
-    fails Problem {
+    fails Problem | OfferProblem {
   found = settle(deal, findings)
   if offers.is_empty() { return found }
 
-  // No lot's revaluation depends on another's, so one trial serves for all the offers.
-  tried = settle(deal, with_offered_reports(findings, offers))
+  // No lot's revaluation depends on another's, so one trial serves for all the offers. It also
+  // refuses whatever would be refused in the findings, even in an offer that would be declined.
+  tried = settle(deal, with_offered_reports(findings, offers)) catch problem {
+    fail OfferProblem.refused_as_a_finding(problem)
+  }
+
+  validate_new_ids(offers, deal.lots())
 
   var lots = List<RevaluedLot>(), judged = List<Replacement>()
   for i, lot in found.lots {

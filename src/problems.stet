@@ -1,4 +1,4 @@
-// The reasons for refusing a deal, its findings or a return.
+// The reasons for refusing a deal, its findings, an offer or a return.
 import ./matching { Breach }
 
 pub type Problem =
@@ -31,6 +31,23 @@ pub Problem is Shown {
       :total_too_large => "the revised shares are too large to add up"
       :not_returnable(name) => "\"{name}\" isn't a returnable stone or set"
       :part_of_a_set(stone, set) => "\"{stone}\" can only go back with its whole set, \"{set}\""
+    }
+  }
+}
+
+// These aren't cases of Problem, so that a caller of `settle` never has to handle them.
+pub type OfferProblem =
+  | repeated_id(old_id: Text, new_id: Text)
+  | refused_as_a_finding(Problem)  // The problem names the stone to be replaced.
+
+pub OfferProblem is Shown {
+  fn text(self) -> Text {
+    match self {
+      :repeated_id(old_id, new_id) =>
+        "the stone offered for \"{old_id}\" is called \"{new_id}\", as another stone or a set is"
+      :refused_as_a_finding(:unknown_stone(id)) =>
+        "there is an offer for \"{id}\", but no such stone in the parcel"
+      :refused_as_a_finding(problem) => "with the offered replacements, {problem.text()}"
     }
   }
 }

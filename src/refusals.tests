@@ -1,8 +1,8 @@
 // Puts one flaw into a parcel that's otherwise accepted, and expects a refusal that names it.
-import regrade { Settlement, settle }
+import regrade { Offer, Settlement, settle, settle_with_offers }
 import ./draws { drawn_parcels }
 import ./grid { Band }
-import ./samples { Parcel }
+import ./samples { Parcel, offer }
 import ./stones { Finding, Name, Stone }
 
 fn Parcel.settled(self) -> Settlement { settle(@deal, @findings) }
@@ -82,6 +82,67 @@ test "a finding is refused if it's for a set, or rejects a single" (seed: u32) {
     expect parcel.with_finding(single.id, Finding { matches_set: false })
         .settled() fails :not_in_a_set(id)
       and id == single.id
+  }
+}
+
+fn Parcel.settled_with(self, offers: [(Text, Offer)]) -> Settlement {
+  settle_with_offers(@deal, @findings, Map.of_pairs(offers))
+}
+
+fn like(stone: Stone, id: Name) -> Offer { offer(id, stone.weight, stone.treatment) }
+
+test "no offered stone may take the name of a stone, a set or another offer" (seed: u32) {
+  parcel = drawn_parcels(seed, 1)[0]
+  stones = parcel.stones()
+  names: List<Name> = stones.map(stone => stone.id) + parcel.deal.sets.map(set => set.name)
+  for at, stone in stones {
+    for name in names {
+      expect parcel.settled_with([(stone.id, like(stone, name))]) fails :repeated_id(old_id, new_id)
+        and (old_id, new_id) == (stone.id, name)
+    }
+
+    for earlier in stones[..at] {
+      expect parcel.settled_with([
+        (earlier.id, like(earlier, "N")),
+        (stone.id, like(stone, "N")),
+      ]) fails :repeated_id(old_id, "N") and old_id == stone.id
+    }
+  }
+}
+
+test "an offer is refused for whatever a finding would be, whatever its verdict" (seed: u32) {
+  var parcel = copy drawn_parcels(seed, 1)[0]
+
+  // At this rate even 0.001 ct is too large, so it doesn't matter which weight counts.
+  parcel.deal.grid["rare"] = [Band { from: 0, per_carat: 10_000_000_000_000 }]
+  for stone in parcel.stones() {
+    expect parcel.settled_with([(stone.id, offer("N", 1, "dyed"))]) fails :refused_as_a_finding(
+      :unknown_treatment(id, "dyed")
+    ) and id == stone.id
+    expect parcel.settled_with([(stone.id, offer("N", 1, "rare"))]) fails :refused_as_a_finding(
+      :too_large(id)
+    ) and id == stone.id
+  }
+
+  for single in parcel.deal.singles {
+    expect parcel.settled_with([
+      (single.id, Offer { ..like(single, "N"), matches_set: false }),
+    ]) fails :refused_as_a_finding(:not_in_a_set(id)) and id == single.id
+  }
+
+  for key in parcel.deal.sets.map(set => "{set.name}") + ["N", "X9"] {
+    expect parcel.settled_with([(key, like(parcel.stones()[0], "N"))]) fails :refused_as_a_finding(
+      :unknown_stone(id)
+    ) and id == key
+  }
+}
+
+test "an offer doesn't excuse a bad finding for the stone that it replaces" (seed: u32) {
+  parcel = drawn_parcels(seed, 1)[0]
+  for stone in parcel.stones() {
+    expect parcel.with_finding(stone.id, Finding { treatment: "dyed" })
+        .settled_with([(stone.id, like(stone, "N"))]) fails :unknown_treatment(id, "dyed")
+      and id == stone.id
   }
 }
 

@@ -1,7 +1,8 @@
 // Decides whether the stones that the seller offers in exchange will do, and how they count.
 import json { Json }
 import ./amounts { Weight }
-import ./deal { Deal }
+import ./deal { Deal, Lot }
+import ./problems { OfferProblem }
 import ./returns { as_returnable }
 import ./revaluation { RevaluedLot, RevaluedStone }
 import ./stones { Finding, Findings, Name }
@@ -25,6 +26,19 @@ pub type Verdict = accepted | declined(Objection)
 
 // An offer, and what came of it.
 pub data Replacement { old_id: Text, offer: Offer, verdict: Verdict }
+
+// Even a declined stone is named in the statement, so no id may stand for anything else.
+pub fn validate_new_ids(offers: Offers, lots: [Lot]) fails OfferProblem {
+  var names = Set<Text>()
+  for lot in lots {
+    names.add(lot.name)
+    for stone in lot.stones { names.add(stone.id) }
+  }
+
+  for old_id, offer in offers {
+    if not names.add(offer.id) { fail :repeated_id(old_id, offer.id) }
+  }
+}
 
 // Returns the findings as they would be if every offer were accepted.
 pub fn with_offered_reports(findings: Findings, offers: Offers) -> Findings {

@@ -83,3 +83,11 @@ test "returns go by the parcel after the exchanges" {
   expect settlement.refund_after_returning(Set.of(["pair"])) fails :not_returnable("pair")
   expect settlement.refund_after_returning(Set.of(["N"])) fails :not_returnable("N")
 }
+
+test "the limits on size apply before a replacement's share is stopped at the original" {
+  deal = sample_deal(price: 90_000_000_000_000_000)
+  expect settled([("A", heated())], [("A", offer("N", 2))], deal).refund == 0
+  expect settled([("A", heated())], [("A", offer("N", 3))], deal) fails :refused_as_a_finding(
+    :total_too_large
+  )
+}
