@@ -6,6 +6,7 @@ import ./amounts { Carats, Money, Percentage }
 import ./deal { Deal, MatchedSet }
 import ./grid { Band, Grid }
 import ./matching { Terms }
+import ./replacements { Offer, Offers }
 import ./samples { Parcel }
 import ./stones { Finding, Findings, Stone }
 
@@ -16,11 +17,13 @@ const largest_price = 2_000_000_000_000
 
 type Draw { rng: Rng, step: Int = 1, grid: Grid = Map(), findings: Findings = Map() }
 
-pub fn drawn_parcels(seed: u32, count: Size) -> List<Parcel> {
+pub fn drawn_parcels(seed: u32, count: Size, with_offers: Bool = false) -> List<Parcel> {
   var seeds = random.new(seed)
   List.filled_by(count, _ => {
     var draw = Draw { rng: random.new(seeds.next()) }
-    draw.parcel()
+    var parcel = draw.parcel()
+    if with_offers { parcel.offers = draw.offers(parcel.deal) }
+    parcel
   })
 }
 
@@ -45,6 +48,27 @@ fn Draw.parcel(edit self) -> Parcel {
   }
 
   Parcel { deal, findings: @findings }
+}
+
+// Offers are mostly for stones with something against them, and close to what was described, so
+// that many are accepted. They aren't in the parcel's order.
+fn Draw.offers(edit self, deal: Deal) -> Offers {
+  var stones = deal.singles + deal.sets.flat_map(set => set.stones)
+  @rng.shuffle(edit stones)
+
+  var offers: Offers = Map()
+  for stone in stones {
+    is_doubtful = (@findings.get(stone.id) else Finding {}) != Finding {}
+    if not @rng.chance(if is_doubtful { 0.8 } else { 0.05 }) { continue }
+    offers[stone.id] = Offer {
+      id: "new {stone.id}",
+      weight: if @rng.chance(0.5) { stone.weight } else { @steps(1, most_steps) },
+      treatment: if @rng.chance(0.8) { stone.treatment } else { @treatment() },
+      matches_set: deal.singles.has(stone) or @rng.chance(0.95),
+    }
+  }
+
+  offers
 }
 
 // Usually one of the notable numbers, and otherwise any from 1 to `most`.

@@ -1,14 +1,15 @@
 // Compares `settle` with a slow model, written from README.md and NOTES.md. The model fills in the
 // library's records, so that answers are compared whole, but calls none of its functions.
-import regrade { settle }
+import regrade { Settlement, settle, settle_with_offers }
 import ./amounts { Money, Percent, Value }
 import ./deal { MatchedSet }
 import ./draws { drawn_parcels }
 import ./matching { Breach }
+import ./replacements { Objection, Replacement, Verdict }
 import ./returns { Ground, ReturnableLot, ReturnableStone }
 import ./revaluation { RevaluedLot, RevaluedStone, Standing }
 import ./samples { Parcel }
-import ./stones { Stone }
+import ./stones { Finding, Stone }
 import ./worlds { World }
 
 pub data Outcome {
@@ -16,11 +17,85 @@ pub data Outcome {
   revised_total: Money,
   refund: Money,
   returnable: List<ReturnableLot>,
+  replacements: List<Replacement>,
+  refund_without_replacements: Money,
 }
 
 data Group { name: Text, stones: List<Stone>, standing: Standing = :single, premium: Percent = 0 }
 
+// Tries each lot's offers on their own, and then settles the parcel with those that were accepted.
 pub fn expected_outcome(parcel: Parcel) -> Outcome {
+  without = lots_after(parcel, [])
+  var replacements = List<Replacement>()
+  for at, lot in without {
+    ids = lot.stones.map(stone => "{stone.described.id}").filter(id => parcel.offers.has(id))
+    for id in ids {
+      verdict = expected_verdict(parcel, lot, lots_after(parcel, ids)[at])
+      replacements.push(Replacement { old_id: id, offer: parcel.offers[id], verdict })
+    }
+  }
+
+  accepted = replacements.filter(each => each.verdict is :accepted).map(each => each.old_id)
+  lots = lots_after(parcel, accepted)
+  Outcome {
+    lots,
+    revised_total: lots.flat_map(lot => lot.stones).sum(stone => stone.revised_share),
+    refund: net_loss(lots),
+    returnable: lots.filter_map(lot => returnable(parcel, lot)),
+    replacements,
+    refund_without_replacements: net_loss(without),
+  }
+}
+
+fn net_loss(lots: [RevaluedLot]) -> Money {
+  max(lots.flat_map(lot => lot.stones).sum(stone => stone.share - stone.revised_share), 0)
+}
+
+fn expected_verdict(parcel: Parcel, without: RevaluedLot, after: RevaluedLot) -> Verdict {
+  is_set = without.stones.size > 1
+  var reasons = List<Objection>()
+  if returnable(parcel, without) is none and (not is_set or without.standing is :matched) {
+    reasons.push(:nothing_to_put_right)
+  }
+
+  for stone in without.stones {
+    sold = stone.described
+    is_rejected = parcel.findings.get(sold.id)?.matches_set == false
+    if parcel.offers.has(sold.id) and counted(parcel, sold) == sold and not is_rejected {
+      reasons.push(:takes_a_sound_stone)
+    }
+  }
+
+  if is_set and after.standing is not :matched { reasons.push(:set_would_not_match) }
+  if returnable(parcel, after) is not none { reasons.push(:would_be_returnable) }
+  if reasons.is_empty() { :accepted } else { :declined(reasons[0]) }
+}
+
+// The lots once the stones with these ids have been exchanged.
+fn lots_after(parcel: Parcel, ids: [Text]) -> List<RevaluedLot> {
+  var changed = copy parcel
+  for id in ids {
+    report = parcel.offers[id]
+    changed.findings[id] = Finding {
+      weight: report.weight,
+      treatment: report.treatment,
+      matches_set: report.matches_set,
+    }
+  }
+
+  var lots = lots_as_found(changed)
+  for edit lot in lots {
+    for edit stone in lot.stones {
+      if not ids.has(stone.described.id) { continue }
+      stone.replaced_by = parcel.offers[stone.described.id].id
+      if stone.regraded_value > stone.described_value { stone.revised_share = stone.share }
+    }
+  }
+
+  lots
+}
+
+fn lots_as_found(parcel: Parcel) -> List<RevaluedLot> {
   var groups = parcel.deal.singles.map(stone => Group { name: stone.id, stones: [stone] })
   for set in parcel.deal.sets {
     standing: Standing = if breach(parcel, set) is some(found) { :broken(found) } else { :matched }
@@ -34,14 +109,7 @@ pub fn expected_outcome(parcel: Parcel) -> Outcome {
 
   values = groups.map(group => group.stones.sum(stone => value(parcel, stone, group.premium)))
   cents = deal_out(parcel.deal.price.units, values)
-  lots = List.filled_by(groups.size, i => revalued(parcel, groups[i], cents[i]))
-  stones = lots.flat_map(lot => lot.stones)
-  Outcome {
-    lots,
-    revised_total: stones.sum(stone => stone.revised_share),
-    refund: max(stones.sum(stone => stone.share - stone.revised_share), 0),
-    returnable: lots.filter_map(lot => returnable(parcel, lot)),
-  }
+  List.filled_by(groups.size, i => revalued(parcel, groups[i], cents[i]))
 }
 
 fn counted(parcel: Parcel, sold: Stone) -> Stone {
@@ -193,13 +261,16 @@ pub fn Outcome.chosen_returns(self, choice: u8) -> List<Text> {
   names
 }
 
-fn actual_outcome(parcel: Parcel) -> Outcome {
-  settled = settle(parcel.deal, parcel.findings)
+fn actual_outcome(parcel: Parcel) -> Outcome { outcome_of(settle(parcel.deal, parcel.findings)) }
+
+fn outcome_of(settled: Settlement) -> Outcome {
   Outcome {
     lots: settled.lots,
     revised_total: settled.revised_total,
     refund: settled.refund,
     returnable: settled.returnable,
+    replacements: settled.replacements,
+    refund_without_replacements: settled.refund_without_replacements,
   }
 }
 
@@ -228,6 +299,20 @@ test "any choice of returnable lots is refunded as in the model" (seed: u32, cho
   }
 }
 
+test "every figure, verdict and return of a parcel with offers matches the model" (
+  seed: u32,
+  choice: u8,
+) {
+  for parcel in drawn_parcels(seed, 25, with_offers: true) {
+    settled = settle_with_offers(parcel.deal, parcel.findings, parcel.offers)
+    expected = expected_outcome(parcel)
+    expect (parcel, outcome_of(settled)) == (parcel, expected)
+
+    names = expected.chosen_returns(choice)
+    expect settled.refund_after_returning(Set.of(names)) == expected.refund_after_returning(names)
+  }
+}
+
 // Without this, a slip in the draws could leave the tests above with nothing hard to compare.
 test "the varied parcels reach every reason, and the edges of the rules" {
   var seen = Set<Text>()
@@ -251,6 +336,31 @@ test "the varied parcels reach every reason, and the edges of the rules" {
       "loss at the limit",
       "weight at the tolerance",
     ]
+  )
+}
+
+test "the varied offers reach every verdict, and every kind of exchange" {
+  var seen = Set<Text>()
+  for parcel in drawn_parcels(1, 1000, with_offers: true) {
+    outcome = expected_outcome(parcel)
+    seen.extend(outcome.replacements.map(each => "{each.verdict}"))
+    for lot in outcome.lots {
+      replaced = lot.stones.filter(stone => stone.replaced_by is not none)
+      if replaced.size > 1 { seen.add("several members") }
+      if 0 < replaced.size < lot.stones.size { seen.add("part of a set") }
+      for stone in replaced {
+        if stone.regraded_value > stone.described_value { seen.add("better") }
+        if stone.revised_share < stone.share { seen.add("lesser") }
+        if stone.regraded.weight != parcel.offers[stone.described.id].weight {
+          seen.add("tolerated")
+        }
+      }
+    }
+  }
+
+  expect seen == Set.of(
+    Objection.all.map(reason => "declined({reason.name})")
+      + ["accepted", "several members", "part of a set", "better", "lesser", "tolerated"]
   )
 }
 

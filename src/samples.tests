@@ -3,10 +3,10 @@ import ./amounts { Price, Weight }
 import ./deal { Deal, MatchedSet }
 import ./grid { Band, Grid }
 import ./matching { Terms }
-import ./replacements { Offer }
+import ./replacements { Offer, Offers }
 import ./stones { Findings, Name, Stone }
 
-pub data Parcel { deal: Deal, findings: Findings }
+pub data Parcel { deal: Deal, findings: Findings, offers: Offers = Map() }
 
 pub fn sample_grid() -> Grid {
   var prices: Grid = Map()
