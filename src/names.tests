@@ -1,10 +1,11 @@
 // Tries awkward names in each place that the statement prints one, and looks at it as a reader
 // would.
-import regrade { settle }
+import regrade { settle_with_offers }
 import unicode
 import ./deal { Deal, MatchedSet }
 import ./grid { Band }
 import ./matching { Terms }
+import ./replacements { Offer }
 import ./statement
 import ./stones { Finding, Findings, Name, Stone }
 
@@ -18,7 +19,7 @@ test shown {
   `the "Star" \2` => `"the \"Star\" \\2"`
 }
 
-type Role = single | set | member | treatment
+type Role = single | set | member | treatment | replaced | new_stone | new_treatment
 
 const pieces: List<Text> = [
   "",
@@ -43,20 +44,23 @@ fn awkward_names() -> List<Name> {
     .filter_map(text => Name.of(text))
 }
 
-// Every stone loses half its weight, and all go back, so that each part of the statement has names.
+// Every stone loses half its weight. One is replaced and the rest go back, so that each part of the
+// statement has names.
 fn statement_naming(role: Role, name: Name, partners: Size = 1) -> Text {
-  var names: List<Name> = ["single", "set", "member", "treatment"]
+  var names: List<Name> = Role.all.map(each => Name(each.name))
   names[Int(role)] = name
-  [single, set, member, treatment] = names else panic("there's a name for each role")
+  [single, set, member, treatment, replaced, new_stone, new_treatment] =
+    names else panic("there's a name for each role")
 
   stones = [single, member].map(id => Stone { id, weight: 2, treatment })
     + List.filled_by(partners, i => Stone { id: "partner {i}", weight: 2, treatment: "plain" })
+  old_stone = Stone { id: replaced, weight: 2, treatment: "plain" }
   var agreed = Deal { price: 9, weight_tolerance: 0, max_loss_percent: 0, grid: Map() }
-  for stone in stones {
-    agreed.grid[stone.treatment] = [Band { from: 0, per_carat: 1 }]
+  for listed in stones.map(stone => stone.treatment) + [new_treatment] {
+    agreed.grid[listed] = [Band { from: 0, per_carat: 1 }]
   }
 
-  agreed.singles = [stones[0]]
+  agreed.singles = [stones[0], old_stone]
   agreed.sets = [
     MatchedSet {
       name: set,
@@ -66,8 +70,10 @@ fn statement_naming(role: Role, name: Name, partners: Size = 1) -> Text {
     },
   ]
 
-  findings: Findings = Map.of(stones, stone => (stone.id, Finding { weight: 1 }))
-  statement.write(settle(agreed, findings), Set.of([single, set]))
+  findings: Findings = Map.of(stones + [old_stone], stone => (stone.id, Finding { weight: 1 }))
+  offers =
+    Map.of_pairs([("{replaced}", Offer { id: new_stone, weight: 2, treatment: new_treatment })])
+  statement.write(settle_with_offers(agreed, findings, offers), Set.of([single, set]))
 }
 
 // A reader sees no invisible character, takes any space for a plain one, and can't count a gap.

@@ -1,6 +1,6 @@
 // Writes a settlement out for the two dealers to read. Every name goes through `shown`, and none is
 // written at the margin, so that a name can't pass for a total, a refund or another name.
-import regrade { Money, ReturnableLot, RevaluedLot, RevaluedStone, Settlement, Stone }
+import regrade { Money, Replacement, ReturnableLot, RevaluedLot, RevaluedStone, Settlement, Stone }
 import unicode { Align, display_width, pad_end, pad_start }
 import ./names { shown }
 
@@ -11,9 +11,23 @@ const longest_ordinary_cell = 200
 pub fn write(settled: Settlement, returned: Set<Text>) -> Text {
   stone_table(settled)
     + section("Sets", settled.lots.filter_map(set_row))
+    + replacements_section(settled)
     + section("Returnable", settled.returnable.flat_map(returnable_rows))
-    + "\nRefund if every stone is kept: {money(settled.refund)}\n"
+    + "\n"
+    + line_without_replacements(settled)
+    + "Refund if every stone is kept: {money(settled.refund)}\n"
     + return_line(settled, returned)
+}
+
+fn replacements_section(settled: Settlement) -> Text {
+  if settled.replacements.is_empty() { return "" }
+  rows = settled.replacements.map(replacement_row)
+  "\nReplacements:\n{columns(rows, [:left, :left, :left, :left])}"
+}
+
+fn line_without_replacements(settled: Settlement) -> Text {
+  if settled.replacements.is_empty() { return "" }
+  "Refund without the replacements: {money(settled.refund_without_replacements)}\n"
 }
 
 fn return_line(settled: Settlement, returned: Set<Text>) -> Text {
@@ -44,6 +58,7 @@ fn stone_table(settled: Settlement) -> Text {
 }
 
 fn counted_grade(stone: RevaluedStone) -> Text {
+  if stone.replaced_by is some(new_id) { return "replaced by {shown(new_id)}" }
   if not stone.is_tested { return "not tested" }
   if stone.is_confirmed() { return "as described" }
 
@@ -59,6 +74,20 @@ fn set_row(lot: RevaluedLot) -> List<Text>? {
     :matched => [row_label(lot.name), "keeps its premium"]
     :broken(breach) => [row_label(lot.name), "loses its premium: {breach.message}"]
   }
+}
+
+// The weight is the laboratory's own, even if it's within the tolerance.
+fn replacement_row(replacement: Replacement) -> List<Text> {
+  offer = replacement.offer
+  [
+    row_label(replacement.old_id),
+    shown(offer.id),
+    grade(Stone { id: offer.id, weight: offer.weight, treatment: offer.treatment }),
+    match replacement.verdict {
+      :accepted => "accepted"
+      :declined(objection) => "declined: {objection.message}"
+    },
+  ]
 }
 
 fn returnable_rows(lot: ReturnableLot) -> List<List<Text>> {

@@ -1,4 +1,4 @@
-import regrade { settle }
+import regrade { settle, settle_with_offers }
 import ./draws { drawn_parcels }
 import ./model { expected_outcome }
 import ./samples { sample_deal }
@@ -9,6 +9,15 @@ test "the whole statement of a varied parcel is the model's" (seed: u32, choice:
     outcome = expected_outcome(parcel)
     returned = outcome.chosen_returns(choice)
     expect write(settle(parcel.deal, parcel.findings), Set.of(returned))
+      == expected_statement(parcel, outcome, returned)
+  }
+}
+
+test "the whole statement of a parcel with offers is the model's" (seed: u32, choice: u8) {
+  for parcel in drawn_parcels(seed, 10, with_offers: true) {
+    outcome = expected_outcome(parcel)
+    returned = outcome.chosen_returns(choice)
+    expect write(settle_with_offers(parcel.deal, parcel.findings, parcel.offers), Set.of(returned))
       == expected_statement(parcel, outcome, returned)
   }
 }

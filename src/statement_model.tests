@@ -3,6 +3,7 @@
 import ./amounts { Money }
 import ./matching { Breach }
 import ./model { Outcome }
+import ./replacements { Verdict }
 import ./returns { Ground }
 import ./revaluation { RevaluedStone }
 import ./samples { Parcel }
@@ -29,12 +30,28 @@ pub fn expected_statement(parcel: Parcel, outcome: Outcome, returned: [Text]) ->
     }
   }
 
+  offers: List<List<Text>> = outcome.replacements.map(each => [
+    "  {each.old_id}",
+    each.offer.id,
+    grade(Stone { id: each.offer.id, weight: each.offer.weight, treatment: each.offer.treatment }),
+    verdict_words(each.verdict),
+  ])
+
   var text = columns(stones, left_aligned: 4)
   text += if sets.is_empty() { "\nSets: none\n" } else { "\nSets:\n" }
   text += columns(sets, left_aligned: 2)
+  if not parcel.offers.is_empty() {
+    text += "\nReplacements:\n" + columns(offers, left_aligned: 4)
+  }
+
   text += if returnable.is_empty() { "\nReturnable: none\n" } else { "\nReturnable:\n" }
   text += columns(returnable, left_aligned: 2)
-  text += "\nRefund if every stone is kept: {money(outcome.refund)}\n"
+  text += "\n"
+  if not parcel.offers.is_empty() {
+    text += "Refund without the replacements: {money(outcome.refund_without_replacements)}\n"
+  }
+
+  text += "Refund if every stone is kept: {money(outcome.refund)}\n"
   if not returned.is_empty() {
     refund = outcome.refund_after_returning(returned)
     text += "Refund on returning {returned.join(", ")}: {money(refund)}\n"
@@ -53,6 +70,7 @@ fn stone_row(parcel: Parcel, stone: RevaluedStone, set_name: Str) -> List<Text> 
 
   if counted == sold { counted = "as described" }
   if not parcel.findings.has(stone.described.id) { counted = "not tested" }
+  if stone.replaced_by is some(id) { counted = "replaced by {id}" }
   [
     "  {stone.described.id}",
     set_name,
@@ -69,6 +87,14 @@ table breach_words(breach: Breach) -> Str {
   :mixed_treatments => "the members' treatments differ"
   :too_light        => "a member is too light"
   :too_far_apart    => "the members' weights are too far apart"
+}
+
+table verdict_words(verdict: Verdict) -> Str {
+  :accepted                        => "accepted"
+  :declined(:nothing_to_put_right) => "declined: nothing to put right"
+  :declined(:takes_a_sound_stone)  => "declined: takes away a sound stone"
+  :declined(:set_would_not_match)  => "declined: the set would not match"
+  :declined(:would_be_returnable)  => "declined: would be returnable"
 }
 
 table ground_words(ground: Ground) -> Str {
