@@ -34,3 +34,26 @@ test "$(grep -c 'lost more of its value' out)" = 200000
 # A reader that stops early ends the command quietly, but not as a success.
 { "$PROGRAM" deal findings 2> err || echo $? > code; } | head -n 1 > /dev/null
 test "$(cat code err)" = 141
+
+# Every stone is found too light, and has an offer of one that's as it was described.
+for_each_stone() {
+  awk -v entry="$1" 'BEGIN {
+    for (i = 1; i <= 200000; i++) {
+      id = i <= 100000 ? "S" i : "M" (i - 100000)
+      printf "%s\"%s\": " entry "\n", (i == 1 ? "{" : ","), id, id
+    }
+    print "}"
+  }'
+}
+
+for_each_stone '{"weight": 0.9}' > findings
+for_each_stone '{"id": "new %s", "weight": 1, "treatment": "none"}' > offers
+
+"$PROGRAM" deal findings --replacements offers > out
+tail -n 2 out > refunds
+diff - refunds <<END
+Refund without the replacements: 2,250,000.00
+Refund if every stone is kept: 0.00
+END
+test "$(grep -c 'replaced by new' out)" = 200000
+test "$(grep -c 'accepted$' out)" = 200000

@@ -8,13 +8,32 @@ stet new user tool empty
 cd user
 stet add "$library" dealer/regrade
 
-cp "$library/sample/deal.json" "$library/sample/findings.json" src/
+cp "$library/sample/deal.json" "$library/sample/findings.json" "$library/sample/offers.json" src/
 cat > src/main.stet <<'END'
-import dealer/regrade { Deal, Findings, Problem, settle }
+import dealer/regrade { Deal, Findings, OfferProblem, Offers, Problem, settle, settle_with_offers }
 import json
 
 const deal_json: [u8] = embed "deal.json"
 const findings_json: [u8] = embed "findings.json"
+const offers_json: [u8] = embed "offers.json"
+
+// A caller may list every case, so a new one would stop its program from compiling.
+fn stage(problem: Problem) -> Str {
+  match problem {
+    :no_stones | :repeated_name(_) | :unmatched_as_described(_, _) => "deal"
+    :worthless_as_described(_) | :too_large(_) | :total_too_large => "value"
+    :unknown_treatment(_, _) | :unknown_stone(_) | :not_in_a_set(_) => "finding"
+    :not_returnable(_) | :part_of_a_set(_, _) => "return"
+  }
+}
+
+fn exchange(offers: [u8]) {
+  deal = json.decode_strict<Deal>(deal_json)
+  findings = json.decode_strict<Findings>(findings_json)
+  settled = settle_with_offers(deal, findings, json.decode_strict<Offers>(offers))
+  Console.print("refund {settled.refund_without_replacements}, then {settled.refund}")
+  for each in settled.replacements { Console.print("{each.old_id} {each.offer.id} {each.verdict}") }
+}
 
 fn main() {
   settled = settle(json.decode_strict<Deal>(deal_json), json.decode_strict<Findings>(findings_json))
@@ -24,6 +43,12 @@ fn main() {
   }
 
   _ = settled.refund_after_returning(Set.of(["O1"])) catch Problem(problem) {
+    Console.print(problem.text())
+    Console.print(stage(problem))
+  }
+
+  exchange(offers_json)
+  exchange(offers_json.replace("N1", "S3")) catch OfferProblem(problem) {
     Console.print(problem.text())
   }
 }
@@ -35,4 +60,9 @@ refund 4002.24
 S1 7146.37
 ovals 7004.13
 "O1" can only go back with its whole set, "ovals"
+return
+refund 4002.24, then 2484.45
+S1 N2 declined(would_be_returnable)
+O2 N1 accepted
+the stone offered for "O2" is called "S3", as another stone or a set is
 END
