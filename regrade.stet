@@ -7,11 +7,13 @@ import ./src/grid
 import ./src/matching
 import ./src/problems
 import ./src/replacements {
-  exchanged, judge, replacements_in, validate_new_ids, with_offered_reports,
+  are_outcomes, has_an_offer, have_new_ids, is_a_fair_exchange, is_in_place_of, lists_the_offers,
+  make_exchanges, offered_ids, outcome_is_fair, validate_new_ids, with_offered_reports,
 }
-import ./src/returns { is_returnable, lists_returnable_lots, returnable_lots }
+import ./src/returns { has_rates, is_returnable, lists_returnable_lots, returnable_lots }
 import ./src/revaluation {
   can_be_revalued, has_gains_that_fit, has_listed_treatments, most_growth, revalue,
+  total_revised_share,
 }
 import ./src/shares { are_fair_shares, is_worth_something, lot_value, parcel_value, spread_price }
 import ./src/stones
@@ -95,6 +97,15 @@ pub fn settle(deal: Deal, findings: Findings) -> Settlement fails Problem {
   claim if succeeds { have_fair_shares(result.lots, deal.lots(), deal) }
   claim if succeeds { are_revaluations(result.lots, deal.lots(), deal, findings) }
   claim if succeeds { lists_returnable_lots(result.returnable, deal, result.lots) }
+  claim if succeeds {
+    result.replacements.is_empty() and result.refund_without_replacements == result.refund
+  }
+
+  // The findings have no say in the original shares.
+  claim if succeeds {
+    spread_price(deal.price, deal.grid, deal.lots()) returns shares
+      and have_shares(result.lots, shares)
+  }
 
   // No member of a set is ever listed without all the others, or under any name but the set's.
   claim if succeeds {
@@ -126,6 +137,9 @@ pub fn settle(deal: Deal, findings: Findings) -> Settlement fails Problem {
     lot_as_described_is_left_alone(deal, findings, lots[i], revalued[i])
   }
 
+  // Without this, the claim that such a parcel has no refund takes a long search.
+  proof unchanged_stones_keep_the_total(revalued)
+
   revised_total = add_revised_shares(revalued)
   returnable = returnable_lots(deal, revalued)
   prove every at, set in deal.sets {
@@ -149,7 +163,55 @@ pub fn settle(deal: Deal, findings: Findings) -> Settlement fails Problem {
 // Settles the parcel as it is after the exchanges that are accepted. Declining isn't a failure.
 pub fn settle_with_offers(deal: Deal, findings: Findings, offers: Offers) -> Settlement
     fails Problem | OfferProblem {
+  claim never panics
+
+  // Offers are refused if an id is taken or their reports would be refused, and otherwise only if
+  // the revised shares can't be added up.
+  spec reports = with_offered_reports(findings, offers)
+  claim if succeeds {
+    settle(deal, findings) returns _ and have_new_ids(offers, deal.lots())
+  }
+
+  claim if succeeds and not offers.is_empty() { settle(deal, reports) returns _ }
+  claim if settle(deal, findings) returns before and settle(deal, reports) returns after {
+    if have_new_ids(offers, deal.lots())
+        and fits(before.revised_total.units + after.revised_total.units) {
+      succeeds
+    }
+  }
+
+  claim if succeeds and settle(deal, findings) returns before {
+    result.price == before.price
+      and result.refund_without_replacements == before.refund
+      and if offers.is_empty() { result == before }
+  }
+
+  claim if succeeds { lists_returnable_lots(result.returnable, deal, result.lots) }
+  claim if succeeds
+      and settle(deal, findings) returns before
+      and settle(deal, reports) returns after {
+    are_outcomes(result.lots, deal, offers, before.lots, after.lots)
+      and lists_the_offers(result.replacements, deal, offers, before.lots, after.lots)
+  }
+
+  // Whatever is offered, and whatever the verdicts, no exchange harms the buyer.
+  claim if succeeds and settle(deal, findings) returns before {
+    result.lots.size == before.lots.size and every i, lot in result.lots {
+      is_in_place_of(lot, before.lots[i])
+        and (lot == before.lots[i] or is_a_fair_exchange(lot, deal, findings))
+        and (lot == before.lots[i] or has_an_offer(before.lots[i], offers))
+    }
+  }
+
   found = settle(deal, findings)
+  prove if offers.is_empty() {
+    every lot in found.lots { offered_ids(lot, offers).is_empty() }
+  }
+
+  prove if offers.is_empty() {
+    found.lots.flat_map(lot => offered_ids(lot, offers)).is_empty()
+  }
+
   if offers.is_empty() { return found }
 
   // No lot's revaluation depends on another's, so one trial serves for all the offers. It also
@@ -160,13 +222,22 @@ pub fn settle_with_offers(deal: Deal, findings: Findings, offers: Offers) -> Set
 
   validate_new_ids(offers, deal.lots())
 
-  var lots = List<RevaluedLot>(), judged = List<Replacement>()
-  for i, lot in found.lots {
-    verdict = judge(deal, offers, lot, tried.lots[i])
-    lots.push(if verdict is :accepted { exchanged(tried.lots[i], offers) } else { lot })
-    judged.append(replacements_in(lot, offers, verdict))
+  proof same_lots_either_way(deal, findings, reports, found.lots, tried.lots)
+  prove every lot in found.lots { has_rates(deal, lot) }
+  prove every lot in tried.lots { has_rates(deal, lot) }
+  (lots, judged) = make_exchanges(deal, offers, found.lots, tried.lots)
+  prove every i, lot in lots {
+    is_in_place_of(lot, found.lots[i])
+      and lot.has_no_negative_share()
+      and has_rates(deal, lot)
+      and (lot == found.lots[i] or is_a_fair_exchange(lot, deal, findings))
+  } by {
+    outcome_is_fair(deal, findings, offers, lot, found.lots[i], tried.lots[i])
   }
 
+  proof same_parcel(lots, found.lots)
+
+  prove total_revised_share(lots) <= found.revised_total.units + tried.revised_total.units
   revised_total = add_revised_shares(lots)
   returnable = returnable_lots(deal, lots)
   Settlement {
@@ -283,6 +354,9 @@ fn revalue_all(deal: Deal, findings: Findings, lots: [Lot]) -> List<RevaluedLot>
 
   claim if succeeds { have_fair_shares(result, lots, deal) }
   claim if succeeds { are_revaluations(result, lots, deal, findings) }
+  claim if succeeds {
+    spread_price(deal.price, deal.grid, lots) returns spread and have_shares(result, spread)
+  }
 
   shares = spread_price(deal.price, deal.grid, lots)
   spec should_succeed =
@@ -353,13 +427,9 @@ spec fn is_member(lots: [RevaluedLot], id: Text) -> Bool {
   }
 }
 
-// These two totals are in cents.
+// This is in cents.
 spec fn total_share(lots: [RevaluedLot]) -> Int {
   lots.sum(lot => lot.stones.sum(stone => stone.share.units))
-}
-
-spec fn total_revised_share(lots: [RevaluedLot]) -> Int {
-  lots.sum(lot => lot.stones.sum(stone => stone.revised_share.units))
 }
 
 // Every original share is in proportion to the grid's value of the stone as it was described.
@@ -368,6 +438,11 @@ spec fn have_fair_shares(revalued: [RevaluedLot], lots: [Lot], deal: Deal) -> Bo
     shares = revalued[i].stones.map(stone => stone.share)
     are_fair_shares(shares, lot, deal.price, deal.grid, parcel_value(deal.grid, lots))
   }
+}
+
+spec fn have_shares(lots: [RevaluedLot], shares: [List<Money>]) -> Bool {
+  lots.size == shares.size
+    and every i, lot in lots { lot.stones.map(stone => stone.share) == shares[i] }
 }
 
 spec fn are_revaluations(
@@ -397,6 +472,14 @@ proof fn lot_as_described_is_left_alone(
   claim if revalued.is_as_described(deal, findings) { is_left_alone(deal, revalued) }
 }
 
+proof fn unchanged_stones_keep_the_total(lots: [RevaluedLot]) {
+  claim if every lot in lots {
+    every stone in lot.stones { stone.is_unchanged() }
+  } {
+    total_revised_share(lots) == total_share(lots)
+  }
+}
+
 spec fn is_all_or_none(listed: ReturnableLot, set: MatchedSet) -> Bool {
   ids = listed.stones.map(stone => stone.id)
   if any member in set.stones { ids.has(member.id) } {
@@ -419,5 +502,39 @@ proof fn no_set_is_split(
   lots = deal.lots()
   if revalued.find_where(lot => listed.is_all_of(lot)) is some(at) {
     prove listed.stones.map(stone => stone.id) == lots[at].stones.map(stone => stone.id)
+  }
+}
+
+proof fn same_lots_either_way(
+  deal: Deal,
+  findings: Findings,
+  reports: Findings,
+  found: [RevaluedLot],
+  tried: [RevaluedLot],
+) {
+  require are_revaluations(found, deal.lots(), deal, findings),
+    are_revaluations(tried, deal.lots(), deal, reports)
+  require every i, lot in found {
+    lot.stones.map(stone => stone.share) == tried[i].stones.map(stone => stone.share)
+  }
+
+  claim every i, lot in found { is_in_place_of(tried[i], lot) }
+
+  prove every i, lot in found { is_in_place_of(tried[i], lot) } by {
+    prove lot.stones.map(stone => stone.described) == tried[i].stones.map(stone => stone.described)
+  }
+}
+
+proof fn same_parcel(lots: [RevaluedLot], others: [RevaluedLot]) {
+  require lots.size == others.size, every i, lot in lots { is_in_place_of(lot, others[i]) }
+
+  claim total_share(lots) == total_share(others)
+  claim if others.all_distinct(lot => lot.name) { lots.all_distinct(lot => lot.name) }
+  claim every id: Text {
+    if is_member(lots, id) { is_member(others, id) }
+  }
+
+  prove every i, lot in lots {
+    lot.stones.sum(stone => stone.share.units) == others[i].stones.sum(stone => stone.share.units)
   }
 }

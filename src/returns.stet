@@ -59,7 +59,7 @@ fn own_ground(deal: Deal, stone: RevaluedStone) -> Ground? {
   if loss * 100_00 > described * deal.max_loss_percent.units { :lost_value } else { none }
 }
 
-spec fn has_rates(deal: Deal, lot: RevaluedLot) -> Bool {
+pub spec fn has_rates(deal: Deal, lot: RevaluedLot) -> Bool {
   every stone in lot.stones {
     deal.grid.has(stone.described.treatment) and deal.grid.has(stone.regraded.treatment)
   }

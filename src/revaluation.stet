@@ -147,6 +147,11 @@ pub spec fn RevaluedLot.revised_cents(self) -> Int {
   @stones.sum(stone => stone.revised_share.units)
 }
 
+// This is in cents.
+pub spec fn total_revised_share(lots: [RevaluedLot]) -> Int {
+  lots.sum(lot => lot.stones.sum(stone => stone.revised_share.units))
+}
+
 pub spec fn RevaluedLot.has_no_negative_share(self) -> Bool {
   every stone in @stones { stone.share >= 0 and stone.revised_share >= 0 }
 }
@@ -221,8 +226,9 @@ spec fn RevaluedLot.spares_stones_as_described(
 }
 
 // No stone passes for confirmed unless it has a report, and nothing in it goes against the seller.
-spec fn RevaluedStone.is_true_to_its_report(self, deal: Deal, findings: Findings) -> Bool {
-  @is_tested == findings.has(@described.id)
+pub spec fn RevaluedStone.is_true_to_its_report(self, deal: Deal, findings: Findings) -> Bool {
+  @replaced_by is none
+    and @is_tested == findings.has(@described.id)
     and @is_rejected == (findings.get(@described.id)?.matches_set == false)
     and @is_confirmed()
       == (@is_tested and @described.is_as_described(findings, deal.weight_tolerance))
