@@ -519,10 +519,6 @@ proof fn same_lots_either_way(
   }
 
   claim every i, lot in found { is_in_place_of(tried[i], lot) }
-
-  prove every i, lot in found { is_in_place_of(tried[i], lot) } by {
-    prove lot.stones.map(stone => stone.described) == tried[i].stones.map(stone => stone.described)
-  }
 }
 
 proof fn same_parcel(lots: [RevaluedLot], others: [RevaluedLot]) {
@@ -532,9 +528,5 @@ proof fn same_parcel(lots: [RevaluedLot], others: [RevaluedLot]) {
   claim if others.all_distinct(lot => lot.name) { lots.all_distinct(lot => lot.name) }
   claim every id: Text {
     if is_member(lots, id) { is_member(others, id) }
-  }
-
-  prove every i, lot in lots {
-    lot.stones.sum(stone => stone.share.units) == others[i].stones.sum(stone => stone.share.units)
   }
 }

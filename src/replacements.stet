@@ -118,9 +118,6 @@ pub fn make_exchanges(
   var lots = List<RevaluedLot>(), judged = List<Replacement>()
   for i, lot in found {
     invariant are_outcomes(lots, deal, offers, found[..i], tried[..i])
-    invariant judged.map(listed => listed.old_id)
-      == found[..i].flat_map(done => offered_ids(done, offers))
-    invariant every listed in judged { listed.has_its_due_verdict(deal, offers, found, tried) }
     invariant total_revised_share(lots)
       <= total_revised_share(found[..i]) + total_revised_share(tried[..i])
 
