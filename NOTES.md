@@ -67,7 +67,7 @@ None.
   refused too.
 
 ### Replacements
-- A replacement takes the old stone's place, id, description and original share. Its report stands
+- A replacement takes the old stone's place, description and original share. Its report stands
   in for the whole of the old stone's, tolerance included, and its set is matched afresh on the
   weights and treatments that count. Its revised share stops at the original share.
 - All the offers for one single or set stand or fall together. They're declined for the first of

@@ -9,6 +9,8 @@ laboratory has reported. The buyer gets a refund figure and a list of returnable
 4. The refund is the price less the revised shares, and is never below 0.
 5. A stone is returnable if it has a treatment that the grid prices lower, or has lost more than
    the agreed percentage of its value. If it's in a set, the whole set is returnable.
+6. The seller may offer other stones in exchange. If they put a single or a set right, they take the
+   old stones' places, and all of the above goes by the parcel after the exchange.
 
 ## The command
 
@@ -18,9 +20,9 @@ laboratory has reported. The buyer gets a refund figure and a list of returnable
 
 The first run prints [sample/statement.txt](sample/statement.txt). The second adds the whole refund
 for sending back the stone S1 and the set `ovals`: their original shares, plus any net loss on the
-rest. The exit code is 1 if the deal, a finding or a return is refused, 2 if a file or the command
-line can't be read, and 3 if the output was lost. A closed pipe, as with `| head`, ends it quietly
-with 141.
+rest. The exit code is 1 if the deal, a finding, an offer or a return is refused, 2 if a file or the
+command line can't be read, and 3 if the output was lost. A closed pipe, as with `| head`, ends it
+quietly with 141.
 
 Weights are in carats, with up to three places. Money and percentages have up to two.
 
@@ -36,6 +38,51 @@ Weights are in carats, with up to three places. Money and percentages have up to
 
 [The findings](sample/findings.json) are keyed by stone id. Each may have a `weight`, a `treatment`,
 and `"matches_set": false`. Whatever is left out, even a whole stone, stands as described.
+
+## An exchange
+
+[The offers](sample/offers.json) are keyed by the id of the stone to be replaced. Each gives the new
+stone's `id`, and the laboratory's `weight` and `treatment` for it, and may add `"matches_set": false`.
+
+    {
+      "O2": {"id": "N1", "weight": 1.23, "treatment": "unheated"},
+      "S1": {"id": "N2", "weight": 1.99, "treatment": "unheated"}
+    }
+
+`--replacements` is given at most once, with or without `--return`.
+
+    tmp/main sample/deal.json sample/findings.json --replacements sample/offers.json
+
+That prints [sample/exchange.txt](sample/exchange.txt), in which O2's row reads `replaced by N1`. It ends:
+
+    Sets:
+      ovals   keeps its premium
+      rounds  keeps its premium
+
+    Replacements:
+      S1  N2  1.990 ct unheated  declined: would be returnable
+      O2  N1  1.230 ct unheated  accepted
+
+    Returnable:
+      S1  lost more of its value than agreed
+
+    Refund without the replacements: 4,002.24
+    Refund if every stone is kept: 2,484.45
+
+A replacement takes the old stone's description and original share, and its report stands in for the
+old stone's, tolerance included. A lesser one is revalued as usual, and a better one counts for no
+more than the original share. All the offers for one single or set stand or fall together. They're
+accepted unless one of these applies, and the first that does is the reason given:
+
+| Declined | |
+|-|-|
+| `nothing to put right` | Without them, it's neither returnable nor a set that has lost its premium |
+| `takes away a sound stone` | One is for a stone that's untested or as described |
+| `the set would not match` | With them, the set wouldn't keep its premium |
+| `would be returnable` | With them, the single or the set would be returnable |
+
+Declining isn't a failure. An offer is refused, with exit code 1, if it's for no stone of the parcel,
+if its new id is taken, or if its report would be refused as a finding.
 
 ## The library
 
@@ -64,11 +111,16 @@ test "a stone falls below the two-carat jump" {
 }
 ```
 
+`settle_with_offers(deal, findings, offers)` returns the `Settlement` after the accepted exchanges.
+Its `replacements` has each offer and its verdict, `refund_without_replacements` is what `settle`
+would give, and a replaced stone has `replaced_by`. It fails with an `OfferProblem` if it refuses the
+offers, and otherwise as `settle` does.
+
 ## What's proved
 
-The proofs start at the `Deal` and the findings that `settle` is given, and stop at the `Settlement`
-that it returns and that settlement's `refund_after_returning`. Neither call ever panics, short of
-running out of memory.
+The proofs start at the `Deal`, findings and offers that `settle` or `settle_with_offers` is given,
+and stop at the `Settlement` that it returns and that settlement's `refund_after_returning`. None of
+the three ever panics, short of running out of memory.
 
 **Which deals are settled.** A deal is refused unless all of these hold:
 
@@ -82,7 +134,7 @@ described, and no stone as found (with its set's premium), is valued above about
 stone's value is multiplied by more than the whole number of times that the price goes into about 92
 quadrillion. Beyond that, a deal may be refused as too large, but what follows holds for any that isn't.
 
-**Every settlement.**
+**Every settlement without offers.**
 
 - The stones' original shares add up exactly to the parcel price, and none is negative.
 - They're in proportion to the grid's values as described, premiums included. A single or a whole
@@ -105,18 +157,37 @@ quadrillion. Beyond that, a deal may be refused as too large, but what follows h
   goes back, plus any net loss on the rest.
 - The refund is from 0 to the price. Sending stones back never lowers it, or takes it above the price.
 
+**With offers.**
+
+- Offers are refused unless the deal and findings would be settled without them, no new id is a
+  stone's, a set's or another offer's, and their reports would be accepted as findings. If all that
+  holds, they're settled, provided that the revised totals without them and with all their reports
+  add up to no more than about 92 quadrillion.
+- With no offers, the settlement is `settle`'s. The refund without the replacements always is.
+- Each offer is listed once, in the stones' order, with its lot's verdict by the table above.
+- No offer changes a description, an original share or the members of a set.
+- A single or a set with no offer, or whose offers are declined, is exactly as it is without offers.
+- One whose offers are accepted is as `settle` revalues it with the new reports in place of the old,
+  except that each new stone is marked, and its revised share stops at the original share.
+- An accepted exchange leaves a lot that isn't returnable and, if it's a set, keeps its premium. It
+  never takes away a stone that's untested or as described.
+- The rules above on the refund, the returnable list and returns hold for the parcel after the exchanges.
+
 ## What's only tested
 
 - Who gets the odd cents, and which way half a cent is rounded.
 - Which reason is given for a set that breaks in several ways.
+- That an accepted lot's figures are the same to the last cent whatever is offered for other lots.
 - Which problem a refusal names, and its wording.
 - All of the command: reading the files, printing the statement, the exit codes, and that it doesn't
   panic. A number's range, such as a weight's being above 0, is checked as the file is read.
 
 Whole settlements, returns and printed statements are compared with a slow model (src/model.tests
-and src/statement_model.tests) on generated parcels. Those have up to four treatments, several price
-jumps, rates of 0, weights in thousandths and percentages in hundredths, but only ordinary names.
+and src/statement_model.tests) on generated parcels, with and without offers. Those have up to four
+treatments, several price jumps, rates of 0, weights in thousandths and percentages in hundredths,
+but only ordinary names.
 Awkward and very long names are tried in each place that the statement prints one (src/names.tests).
-One script settles a parcel of 200,000 stones, and another uses the library from a separate project.
+One script settles a parcel of 200,000 stones, also with an offer for each, and another uses the
+library from a separate project.
 
 NOTES.md has the choices made where the specification is silent.

@@ -194,7 +194,7 @@ pub fn settle_with_offers(deal: Deal, findings: Findings, offers: Offers) -> Set
       and lists_the_offers(result.replacements, deal, offers, before.lots, after.lots)
   }
 
-  // Whatever is offered, and whatever the verdicts, no exchange harms the buyer.
+  // Whatever the verdicts, the original shares stay, and a lot changes only by a fair exchange.
   claim if succeeds and settle(deal, findings) returns before {
     result.lots.size == before.lots.size and every i, lot in result.lots {
       is_in_place_of(lot, before.lots[i])
