@@ -1,7 +1,11 @@
 # Notes
 
 ## Open questions for the owner
-None.
+- **May the laboratory's fees take a refund above the price?** The fee's ticket adds them to every
+  refund, but rule 5 says that the buyer never gets back more than was paid, and the ticket doesn't
+  lift it. So each refund stops at the price, while the fee line still gives the fees in full. A buyer
+  who sends back a whole parcel bought for 3,000 gets 3,000, and none of the fees. If "what was paid"
+  should take in the fees, rule 5 has to say so.
 
 ## Rules that must always hold
 1. The stones' original shares add up exactly to the parcel price.
@@ -21,6 +25,8 @@ None.
     its premium. It never takes away an untested or as-described stone.
 13. A declined offer changes no figure and no right of return, and no offer changes another lot's
     shares or right of return.
+14. The laboratory's fee changes no share, no verdict on an offer and no right of return.
+15. A stone that's untested or as described never costs the seller a fee.
 
 ## Other rules
 - A stone is returnable if the laboratory finds a treatment that the grid prices below the described
@@ -85,3 +91,14 @@ None.
 - A replaced stone's Counted column reads `replaced by` and the new id. If there's any offer, even a
   declined one, the statement lists each in the table's order, with the laboratory's own weight, and
   gives the refund without the replacements.
+
+### Laboratory fees
+- The seller bears `lab_fee` once for each stone whose own finding shows it lighter beyond the
+  tolerance, worse treated, or not matching its set, even if it's then replaced or sent back.
+- Only `"matches_set": false` counts as not matching. A member that breaks its set's terms by being
+  heavier or better treated doesn't fail. A lighter stone fails even if it's worth more than described.
+- The fees are added to each refund after gains have offset losses, as far as the price (rule 5).
+- With a fee above 0, the statement gives the number of failed stones and their fees just above the
+  first refund line, even if none failed.
+- Fees that add up to more than about 92 quadrillion are refused as too large to work out exactly.
+  An offered stone never counts, not even toward that limit.
