@@ -3,6 +3,7 @@ pub module
 
 import ./src/amounts { fits }
 import ./src/deal { are_told_apart, lots_are_told_apart }
+import ./src/fees { fees_due }
 import ./src/grid
 import ./src/matching
 import ./src/problems
@@ -45,6 +46,7 @@ pub type Ground = returns.Ground
 pub type Replacement = replacements.Replacement
 pub type Verdict = replacements.Verdict
 pub type Objection = replacements.Objection
+pub type LabFees = fees.LabFees
 pub type Problem = problems.Problem
 pub type OfferProblem = problems.OfferProblem
 
@@ -63,6 +65,7 @@ pub type Settlement {
   pub readonly price: Price,
   pub readonly lots: List<RevaluedLot>,  // These are in the order of `Deal.lots`.
   pub readonly revised_total: Money,
+  pub readonly fees: LabFees,  // These count toward every refund, as far as the price.
   pub readonly refund: Money,  // What the seller owes if the buyer keeps every stone.
   pub readonly returnable: List<ReturnableLot>,
   // Every offer, in the order of the stones in `lots`.
@@ -71,7 +74,8 @@ pub type Settlement {
 }
   claim total_share(@lots) == @price.units
   claim total_revised_share(@lots) == @revised_total.units
-  claim @refund == max(@price - @revised_total, 0)
+  claim @refund.units
+    == min(max(@price - @revised_total, 0).units + @fees.total.units, @price.units)
   claim every lot in @lots { lot.has_no_negative_share() }
 
   // Returns are chosen by name, so a name has to stand for one whole lot, and never for a member.
@@ -148,11 +152,13 @@ pub fn settle(deal: Deal, findings: Findings) -> Settlement fails Problem {
     no_set_is_split(deal, findings, revalued, listed, at)
   }
 
-  refund = refund_due(deal.price, revised_total)
+  lab_fees = fees_due(deal, revalued)
+  refund = refund_due(deal.price, revised_total, lab_fees)
   Settlement {
     price: deal.price,
     lots: revalued,
     revised_total,
+    fees: lab_fees,
     refund,
     returnable,
     replacements: [],
@@ -172,8 +178,9 @@ pub fn settle_with_offers(deal: Deal, findings: Findings, offers: Offers) -> Set
     settle(deal, findings) returns _ and have_new_ids(offers, deal.lots())
   }
 
-  claim if succeeds and not offers.is_empty() { settle(deal, reports) returns _ }
-  claim if settle(deal, findings) returns before and settle(deal, reports) returns after {
+  claim if succeeds and not offers.is_empty() { settle(without_fee(deal), reports) returns _ }
+  claim if settle(deal, findings) returns before
+      and settle(without_fee(deal), reports) returns after {
     if have_new_ids(offers, deal.lots())
         and fits(before.revised_total.units + after.revised_total.units) {
       succeeds
@@ -189,7 +196,7 @@ pub fn settle_with_offers(deal: Deal, findings: Findings, offers: Offers) -> Set
   claim if succeeds { lists_returnable_lots(result.returnable, deal, result.lots) }
   claim if succeeds
       and settle(deal, findings) returns before
-      and settle(deal, reports) returns after {
+      and settle(without_fee(deal), reports) returns after {
     are_outcomes(result.lots, deal, offers, before.lots, after.lots)
       and lists_the_offers(result.replacements, deal, offers, before.lots, after.lots)
   }
@@ -216,7 +223,8 @@ pub fn settle_with_offers(deal: Deal, findings: Findings, offers: Offers) -> Set
 
   // No lot's revaluation depends on another's, so one trial serves for all the offers. It also
   // refuses whatever would be refused in the findings, even in an offer that would be declined.
-  tried = settle(deal, with_offered_reports(findings, offers)) catch problem {
+  // It leaves out the fee, which is never due on an offered stone.
+  tried = settle(without_fee(deal), with_offered_reports(findings, offers)) catch problem {
     fail OfferProblem.refused_as_a_finding(problem)
   }
 
@@ -244,25 +252,32 @@ pub fn settle_with_offers(deal: Deal, findings: Findings, offers: Offers) -> Set
     price: deal.price,
     lots,
     revised_total,
-    refund: refund_due(deal.price, revised_total),
+    fees: found.fees,
+    refund: refund_due(deal.price, revised_total, found.fees),
     returnable,
     replacements: judged,
     refund_without_replacements: found.refund,
   }
 }
 
-// Gains offset losses, but the agreed price is the most that the buyer pays.
-fn refund_due(price: Price, revised_total: Money) -> Money { max(price - revised_total, 0) }
+fn without_fee(deal: Deal) -> Deal { Deal { ..deal, lab_fee: 0 } }
+
+// Gains offset losses, but never the fees, and the agreed price is the most that the buyer pays.
+fn refund_due(price: Price, revised_total: Money, lab_fees: LabFees) -> Money {
+  lab_fees.added_to(max(price - revised_total, 0), price)
+}
 
 // Returns all that the seller owes if the buyer sends back these singles and sets. They are
-// refunded their original shares, and what's kept is settled as a smaller parcel would be.
+// refunded their original shares, and what's kept is settled as a smaller parcel would be. The fees
+// are the same whatever goes back.
 pub fn Settlement.refund_after_returning(self, names: Set<Text>) -> Money fails Problem {
   claim never panics
   claim succeeds == every name in names { @returnable.any(lot => lot.name == name) }
   claim if succeeds {
     kept = @lots.filter(lot => not names.has(lot.name))
     returned = @lots.filter(lot => names.has(lot.name))
-    result.units == total_share(returned) + max(total_share(kept) - total_revised_share(kept), 0)
+    for_stones = total_share(returned) + max(total_share(kept) - total_revised_share(kept), 0)
+    result.units == min(for_stones + @fees.total.units, @price.units)
   }
 
   // Only a lot that was listed goes back, and then all of it. Naming a set's member is refused.
@@ -302,7 +317,7 @@ pub fn Settlement.refund_after_returning(self, names: Set<Text>) -> Money fails 
     kept_revised_share += lot.stones.sum(stone => stone.revised_share)
   }
 
-  @price - min(kept_share, kept_revised_share)
+  @fees.added_to(@price - min(kept_share, kept_revised_share), @price)
 }
 
 fn Settlement.refusal_to_take_back(self, name: Str) -> Problem {

@@ -14,6 +14,7 @@ pub data Deal {
   grid: Grid,
   singles: List<Stone> = [],
   sets: List<MatchedSet> = [],
+  lab_fee: Price = 0,  // The laboratory's charge for one stone. The seller bears it if that fails.
 }
 
 Deal is Json

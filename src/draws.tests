@@ -23,6 +23,7 @@ pub fn drawn_parcels(seed: u32, count: Size, with_offers: Bool = false) -> List<
     var draw = Draw { rng: random.new(seeds.next()) }
     var parcel = draw.parcel()
     if with_offers { parcel.offers = draw.offers(parcel.deal) }
+    parcel.deal.lab_fee = Money.units(draw.number([0, 0, 0, 1, 85_00], most: 1_000_000))
     parcel
   })
 }

@@ -4,6 +4,7 @@ import regrade { Settlement, settle, settle_with_offers }
 import ./amounts { Money, Percent, Value }
 import ./deal { MatchedSet }
 import ./draws { drawn_parcels }
+import ./fees { LabFees }
 import ./matching { Breach }
 import ./replacements { Objection, Replacement, Verdict }
 import ./returns { Ground, ReturnableLot, ReturnableStone }
@@ -13,8 +14,10 @@ import ./stones { Finding, Stone }
 import ./worlds { World }
 
 pub data Outcome {
+  price: Money,
   lots: List<RevaluedLot>,
   revised_total: Money,
+  fees: LabFees,
   refund: Money,
   returnable: List<ReturnableLot>,
   replacements: List<Replacement>,
@@ -37,14 +40,38 @@ pub fn expected_outcome(parcel: Parcel) -> Outcome {
 
   accepted = replacements.filter(each => each.verdict is :accepted).map(each => each.old_id)
   lots = lots_after(parcel, accepted)
+  fees = expected_fees(parcel)
   Outcome {
+    price: parcel.deal.price,
     lots,
     revised_total: lots.flat_map(lot => lot.stones).sum(stone => stone.revised_share),
-    refund: net_loss(lots),
+    fees,
+    refund: min(net_loss(lots) + fees.total, parcel.deal.price),
     returnable: lots.filter_map(lot => returnable(parcel, lot)),
     replacements,
-    refund_without_replacements: net_loss(without),
+    refund_without_replacements: min(net_loss(without) + fees.total, parcel.deal.price),
   }
+}
+
+// Goes by each stone's own finding, and looks at no lot and no offer.
+fn expected_fees(parcel: Parcel) -> LabFees {
+  var failed = Set<Text>()
+  for sold in parcel.deal.singles + parcel.deal.sets.flat_map(set => set.stones) {
+    finding = parcel.findings.get(sold.id) else continue
+    if finding.weight is some(weight) and sold.weight - weight > parcel.deal.weight_tolerance {
+      failed.add(sold.id)
+    }
+
+    found = counted(parcel, sold)
+    if rate(parcel, found) < rate(parcel, Stone { ..sold, weight: found.weight }) {
+      failed.add(sold.id)
+    }
+
+    if not finding.matches_set { failed.add(sold.id) }
+  }
+
+  per_stone = parcel.deal.lab_fee
+  LabFees { per_stone, failed_stones: failed.size, total: per_stone * failed.size }
 }
 
 fn net_loss(lots: [RevaluedLot]) -> Money {
@@ -236,6 +263,7 @@ fn returnable(parcel: Parcel, lot: RevaluedLot) -> ReturnableLot? {
 }
 
 // What's sent back brings its original share, and the rest brings its net loss, if it has one.
+// The fees come on top, as far as the price.
 pub fn Outcome.refund_after_returning(self, names: [Text]) -> Money {
   var returned: Money = 0, loss: Money = 0
   for lot in @lots {
@@ -248,7 +276,7 @@ pub fn Outcome.refund_after_returning(self, names: [Text]) -> Money {
     }
   }
 
-  returned + max(loss, 0)
+  min(returned + max(loss, 0) + @fees.total, @price)
 }
 
 // Each bit of `choice` says whether one of the returnable lots goes back.
@@ -265,8 +293,10 @@ fn actual_outcome(parcel: Parcel) -> Outcome { outcome_of(settle(parcel.deal, pa
 
 fn outcome_of(settled: Settlement) -> Outcome {
   Outcome {
+    price: settled.price,
     lots: settled.lots,
     revised_total: settled.revised_total,
+    fees: settled.fees,
     refund: settled.refund,
     returnable: settled.returnable,
     replacements: settled.replacements,
@@ -362,6 +392,27 @@ test "the varied offers reach every verdict, and every kind of exchange" {
     Objection.all.map(reason => "declined({reason.name})")
       + ["accepted", "several members", "part of a set", "better", "lesser", "tolerated"]
   )
+}
+
+test "the varied fees reach every way of counting toward a refund" {
+  var seen = Set<Text>()
+  for parcel in drawn_parcels(1, 1000, with_offers: true) {
+    outcome = expected_outcome(parcel)
+    if outcome.fees.per_stone == 0 {
+      seen.add("no fee")
+    } else if outcome.fees.failed_stones == 0 {
+      seen.add("none failed")
+    } else if net_loss(outcome.lots) + outcome.fees.total > outcome.price {
+      seen.add("above the price")
+    } else if outcome.revised_total > outcome.price {
+      seen.add("with a net gain")
+    } else if outcome.refund < outcome.refund_without_replacements {
+      seen.add("with an exchange")
+    }
+  }
+
+  expect seen
+    == Set.of(["no fee", "none failed", "above the price", "with a net gain", "with an exchange"])
 }
 
 fn edges(parcel: Parcel, stone: RevaluedStone) -> List<Text> {

@@ -50,13 +50,17 @@ fn own_ground(deal: Deal, stone: RevaluedStone) -> Ground? {
   claim if succeeds { (result is not none) == has_ground(deal, stone) }
   claim if succeeds { is_true_of(result else :with_its_set, deal, stone) }
 
-  // Both treatments are priced at one weight, so that a heavier stone can't hide a worse treatment.
-  as_promised = Stone { ..stone.regraded, treatment: stone.described.treatment }
-  if rate(deal.grid, stone.regraded) < rate(deal.grid, as_promised) { return :worse_treatment }
+  if is_worse_treated(deal, stone) { return :worse_treatment }
 
   described = i128(stone.described_value.units)
   loss = described - stone.regraded_value.units
   if loss * 100_00 > described * deal.max_loss_percent.units { :lost_value } else { none }
+}
+
+// Both treatments are priced at one weight, so that a heavier stone can't hide a worse treatment.
+pub fn is_worse_treated(deal: Deal, stone: RevaluedStone) -> Bool {
+  as_promised = Stone { ..stone.regraded, treatment: stone.described.treatment }
+  rate(deal.grid, stone.regraded) < rate(deal.grid, as_promised)
 }
 
 pub spec fn has_rates(deal: Deal, lot: RevaluedLot) -> Bool {
