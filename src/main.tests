@@ -451,3 +451,95 @@ test "offers that are missing, incomplete, repeated or out of range exit with 2"
     )
   })
 }
+
+fn with_lab_fee(fee: Str, scene: fn()) {
+  with_sample(() => {
+    write_file("deal", deal_json.replace(`"grid"`, "\"lab_fee\": {fee}, \"grid\""))
+    scene()
+  })
+}
+
+fn fee_lines(failed: Int, fees: Str, refund: Str) -> Text {
+  "\n\nLaboratory fees ({failed} failed): {fees}\nRefund if every stone is kept: {refund}\n"
+}
+
+test "the fees for the sample's two failed stones change nothing but the refunds" with scenarios {
+  with_lab_fee("85", () => {
+    expected = sample_statement.utf8_lossy()
+      .replace("\n\nRefund if every stone is kept: 4,002.24\n", fee_lines(2, "170.00", "4,172.24"))
+    expect run_command("deal findings") == CommandResult { stdout: expected }
+    expect run_command("deal findings --return ovals").stdout
+      == expected + "Refund on returning ovals: 7,174.13\n"
+  })
+}
+
+test "the fees are the same after an exchange, and count toward each refund" with scenarios {
+  with_lab_fee("85", () => {
+    expected = sample_exchange.utf8_lossy()
+      .replace("Refund without", "Laboratory fees (2 failed): 170.00\nRefund without")
+      .replace("4,002.24", "4,172.24")
+      .replace("2,484.45", "2,654.45")
+    expect run_with_offers_json(offers_json) == CommandResult { stdout: expected }
+    expect run_with_offers_json(offers_json, "--return S1").stdout
+      == expected + "Refund on returning S1: 5,814.46\n"
+  })
+}
+
+test "a stone fails just beyond the tolerance, though it isn't returnable" with scenarios {
+  with_lab_fee("85", () => {
+    expect run_with_findings(`{"S3": {"weight": 1.38}}`).stdout
+      .ends_with(fee_lines(0, "0.00", "0.00"))
+    expect run_with_findings(`{"S3": {"weight": 1.379}}`).stdout
+      .ends_with("Returnable: none" + fee_lines(1, "85.00", "102.97"))
+  })
+}
+
+test "a better stone doesn't eat up another's fee" with scenarios {
+  with_lab_fee("85", () => {
+    expect run_with_findings(`{"S2": {"treatment": "unheated"}, "S3": {"weight": 1.30}}`).stdout
+      .ends_with(fee_lines(1, "85.00", "85.00"))
+  })
+}
+
+test "a rejected member fails, and its partner doesn't" with scenarios {
+  with_lab_fee("85", () => {
+    expect run_with_findings(`{"R1": {"matches_set": false}, "R2": {}}`).stdout
+      .ends_with(fee_lines(1, "85.00", "162.96"))
+  })
+}
+
+test "a stone that's both lighter and worse treated fails once" with scenarios {
+  with_lab_fee("85", () => {
+    expect run_with_findings(`{"S1": {"weight": 1.96, "treatment": "heated"}}`).stdout
+      .ends_with(fee_lines(1, "85.00", "4,052.59"))
+  })
+}
+
+test "with a fee of 0, the statement is as with none" with scenarios {
+  with_lab_fee("0", () => {
+    expect run_command("deal findings") == CommandResult { stdout: sample_statement.utf8_lossy() }
+  })
+}
+
+test "the fees are given in full when the refund stops at the price" with scenarios {
+  with_lab_fee("6000", () => {
+    expect run_command("deal findings").stdout.ends_with(fee_lines(2, "12,000.00", "15,000.00"))
+  })
+}
+
+test "fees that are too large to add up exit with 1" with scenarios {
+  with_lab_fee("90000000000000000", () => {
+    expect run_command("deal findings")
+      == refusal(1, `the value of "lab_fee" is too large to work out exactly`)
+  })
+}
+
+test "a fee is unreadable wherever a price would be" with scenarios {
+  amount = each("-1", "85.001", "null", "true", `"free"`, "100000000000000000")
+  with_lab_fee(amount, () => {
+    as_fee = run_command("deal findings")
+    as_price = run_with_deal_changed("15000.00", amount)
+    expect as_fee
+      == CommandResult { exit_code: 2, stderr: as_price.stderr.replace("price", "lab_fee") }
+  })
+}

@@ -1,6 +1,8 @@
 // Writes a settlement out for the two dealers to read. Every name goes through `shown`, and none is
 // written at the margin, so that a name can't pass for a total, a refund or another name.
-import regrade { Money, Replacement, ReturnableLot, RevaluedLot, RevaluedStone, Settlement, Stone }
+import regrade {
+  LabFees, Money, Replacement, ReturnableLot, RevaluedLot, RevaluedStone, Settlement, Stone,
+}
 import unicode { Align, display_width, pad_end, pad_start }
 import ./names { shown }
 
@@ -14,6 +16,7 @@ pub fn write(settled: Settlement, returned: Set<Text>) -> Text {
     + replacements_section(settled)
     + section("Returnable", settled.returnable.flat_map(returnable_rows))
     + "\n"
+    + fees_line(settled.fees)
     + line_without_replacements(settled)
     + "Refund if every stone is kept: {money(settled.refund)}\n"
     + return_line(settled, returned)
@@ -23,6 +26,11 @@ fn replacements_section(settled: Settlement) -> Text {
   if settled.replacements.is_empty() { return "" }
   rows = settled.replacements.map(replacement_row)
   "\nReplacements:\n{columns(rows, [:left, :left, :left, :left])}"
+}
+
+fn fees_line(fees: LabFees) -> Text {
+  if fees.per_stone == 0 { return "" }
+  "Laboratory fees ({fees.failed_stones} failed): {money(fees.total)}\n"
 }
 
 fn line_without_replacements(settled: Settlement) -> Text {

@@ -47,6 +47,10 @@ pub fn expected_statement(parcel: Parcel, outcome: Outcome, returned: [Text]) ->
   text += if returnable.is_empty() { "\nReturnable: none\n" } else { "\nReturnable:\n" }
   text += columns(returnable, left_aligned: 2)
   text += "\n"
+  if parcel.deal.lab_fee > 0 {
+    text += "Laboratory fees ({outcome.fees.failed_stones} failed): {money(outcome.fees.total)}\n"
+  }
+
   if not parcel.offers.is_empty() {
     text += "Refund without the replacements: {money(outcome.refund_without_replacements)}\n"
   }
