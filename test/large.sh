@@ -57,3 +57,13 @@ Refund if every stone is kept: 0.00
 END
 test "$(grep -c 'replaced by new' out)" = 200000
 test "$(grep -c 'accepted$' out)" = 200000
+
+# Every stone failed, so each costs the seller a fee though it's replaced.
+sed '1s/{/{"lab_fee": 8.50, /' deal > deal_with_fee
+"$PROGRAM" deal_with_fee findings --replacements offers > out
+tail -n 3 out > refunds
+diff - refunds <<END
+Laboratory fees (200000 failed): 1,700,000.00
+Refund without the replacements: 3,950,000.00
+Refund if every stone is kept: 1,700,000.00
+END

@@ -35,6 +35,12 @@ fn exchange(offers: [u8]) {
   for each in settled.replacements { Console.print("{each.old_id} {each.offer.id} {each.verdict}") }
 }
 
+fn charge_fees() {
+  deal = Deal { ..json.decode_strict<Deal>(deal_json), lab_fee: 85 }
+  settled = settle(deal, json.decode_strict<Findings>(findings_json))
+  Console.print("{settled.fees.failed_stones} failed, {settled.fees.total} of {settled.refund}")
+}
+
 fn main() {
   settled = settle(json.decode_strict<Deal>(deal_json), json.decode_strict<Findings>(findings_json))
   Console.print("refund {settled.refund}")
@@ -51,6 +57,8 @@ fn main() {
   exchange(offers_json.replace("N1", "S3")) catch OfferProblem(problem) {
     Console.print(problem.text())
   }
+
+  charge_fees()
 }
 END
 
@@ -65,4 +73,5 @@ refund 4002.24, then 2484.45
 S1 N2 declined(would_be_returnable)
 O2 N1 accepted
 the stone offered for "O2" is called "S3", as another stone or a set is
+2 failed, 170.00 of 4172.24
 END
