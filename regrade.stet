@@ -3,7 +3,7 @@ pub module
 
 import ./src/amounts { fits }
 import ./src/deal { are_told_apart, lots_are_told_apart }
-import ./src/fees { fees_due }
+import ./src/fees { count_differing, count_failures, failures_follow_the_findings, fees_due }
 import ./src/grid
 import ./src/matching
 import ./src/problems
@@ -93,7 +93,10 @@ pub fn settle(deal: Deal, findings: Findings) -> Settlement fails Problem {
   spec is_valid = deal.is_valid()
     and are_for_these_stones(findings, deal.lots())
     and are_on_the_grid(deal.lots(), deal, findings)
-  claim if is_valid and are_within_limits(deal.lots(), deal, findings) { succeeds }
+  spec failures = count_failures(deal.lots(), deal, findings)
+  spec figures_fit =
+    are_within_limits(deal.lots(), deal, findings) and fits(deal.lab_fee.units * failures)
+  claim if is_valid and figures_fit { succeeds }
   claim if succeeds { is_valid }
   claim never panics
 
@@ -105,7 +108,14 @@ pub fn settle(deal: Deal, findings: Findings) -> Settlement fails Problem {
     result.replacements.is_empty() and result.refund_without_replacements == result.refund
   }
 
-  // The findings have no say in the original shares.
+  claim if succeeds { result.fees.are_for(failures, deal) }
+
+  // A stone that's untested or as described never costs the seller a fee.
+  claim if succeeds {
+    result.fees.total.units <= deal.lab_fee.units * count_differing(deal.lots(), deal, findings)
+  }
+
+  // Neither the findings nor the fee has any say in the original shares.
   claim if succeeds {
     spread_price(deal.price, deal.grid, deal.lots()) returns shares
       and have_shares(result.lots, shares)
@@ -152,6 +162,7 @@ pub fn settle(deal: Deal, findings: Findings) -> Settlement fails Problem {
     no_set_is_split(deal, findings, revalued, listed, at)
   }
 
+  proof failures_follow_the_findings(deal, findings, lots, revalued)
   lab_fees = fees_due(deal, revalued)
   refund = refund_due(deal.price, revised_total, lab_fees)
   Settlement {
@@ -174,13 +185,13 @@ pub fn settle_with_offers(deal: Deal, findings: Findings, offers: Offers) -> Set
   // Offers are refused if an id is taken or their reports would be refused, and otherwise only if
   // the revised shares can't be added up.
   spec reports = with_offered_reports(findings, offers)
+  spec without_fee = Deal { ..deal, lab_fee: 0 }
   claim if succeeds {
     settle(deal, findings) returns _ and have_new_ids(offers, deal.lots())
   }
 
-  claim if succeeds and not offers.is_empty() { settle(without_fee(deal), reports) returns _ }
-  claim if settle(deal, findings) returns before
-      and settle(without_fee(deal), reports) returns after {
+  claim if succeeds and not offers.is_empty() { settle(without_fee, reports) returns _ }
+  claim if settle(deal, findings) returns before and settle(without_fee, reports) returns after {
     if have_new_ids(offers, deal.lots())
         and fits(before.revised_total.units + after.revised_total.units) {
       succeeds
@@ -189,6 +200,7 @@ pub fn settle_with_offers(deal: Deal, findings: Findings, offers: Offers) -> Set
 
   claim if succeeds and settle(deal, findings) returns before {
     result.price == before.price
+      and result.fees == before.fees
       and result.refund_without_replacements == before.refund
       and if offers.is_empty() { result == before }
   }
@@ -196,7 +208,7 @@ pub fn settle_with_offers(deal: Deal, findings: Findings, offers: Offers) -> Set
   claim if succeeds { lists_returnable_lots(result.returnable, deal, result.lots) }
   claim if succeeds
       and settle(deal, findings) returns before
-      and settle(without_fee(deal), reports) returns after {
+      and settle(without_fee, reports) returns after {
     are_outcomes(result.lots, deal, offers, before.lots, after.lots)
       and lists_the_offers(result.replacements, deal, offers, before.lots, after.lots)
   }
@@ -224,7 +236,10 @@ pub fn settle_with_offers(deal: Deal, findings: Findings, offers: Offers) -> Set
   // No lot's revaluation depends on another's, so one trial serves for all the offers. It also
   // refuses whatever would be refused in the findings, even in an offer that would be declined.
   // It leaves out the fee, which is never due on an offered stone.
-  tried = settle(without_fee(deal), with_offered_reports(findings, offers)) catch problem {
+  tried = settle(
+    Deal { ..deal, lab_fee: 0 },
+    with_offered_reports(findings, offers),
+  ) catch problem {
     fail OfferProblem.refused_as_a_finding(problem)
   }
 
@@ -260,10 +275,10 @@ pub fn settle_with_offers(deal: Deal, findings: Findings, offers: Offers) -> Set
   }
 }
 
-fn without_fee(deal: Deal) -> Deal { Deal { ..deal, lab_fee: 0 } }
-
 // Gains offset losses, but never the fees, and the agreed price is the most that the buyer pays.
 fn refund_due(price: Price, revised_total: Money, lab_fees: LabFees) -> Money {
+  proved require revised_total >= 0
+
   lab_fees.added_to(max(price - revised_total, 0), price)
 }
 
@@ -543,5 +558,15 @@ proof fn same_parcel(lots: [RevaluedLot], others: [RevaluedLot]) {
   claim if others.all_distinct(lot => lot.name) { lots.all_distinct(lot => lot.name) }
   claim every id: Text {
     if is_member(lots, id) { is_member(others, id) }
+  }
+}
+
+// The fee changes no share, no verdict on an offer and no right of return.
+pub proof fn fee_changes_only_refunds(deal: Deal, findings: Findings, offers: Offers, fee: Price) {
+  claim if settle_with_offers(deal, findings, offers) returns one
+      and settle_with_offers(Deal { ..deal, lab_fee: fee }, findings, offers) returns other {
+    one.lots == other.lots
+      and one.replacements == other.replacements
+      and one.returnable == other.returnable
   }
 }

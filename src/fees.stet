@@ -1,23 +1,38 @@
 // Works out the laboratory's fees that the seller bears, and what they add to a refund.
-import ./amounts { Money, Price }
-import ./deal { Deal }
+import ./amounts { Money, Price, fits }
+import ./deal { Deal, Lot }
+import ./grid { listed_rate }
 import ./problems { Problem }
-import ./returns { is_worse_treated }
+import ./returns { has_rates, has_worse_treatment, is_worse_treated }
 import ./revaluation { RevaluedLot, RevaluedStone }
+import ./stones { Finding, Findings, Stone }
 
 pub data LabFees { per_stone: Price, failed_stones: Int, total: Price }
 
 // The lots have to be as they were found, before any exchange.
 pub fn fees_due(deal: Deal, found: [RevaluedLot]) -> LabFees {
-  var failed_stones = 0
-  for lot in found {
-    for stone in lot.stones {
-      if has_failed(deal, stone) { failed_stones += 1 }
+  spec failures = count_marked(deal, found)
+  claim never panics
+  claim if every lot in found { has_rates(deal, lot) } {
+    succeeds == fits(deal.lab_fee.units * failures)
+  }
+
+  claim if succeeds { result.are_for(failures, deal) }
+
+  var failed = List<Str>()
+  for i, lot in found {
+    invariant failed.size == count_marked(deal, found[..i])
+
+    for j, stone in lot.stones {
+      invariant failed.size
+        == count_marked(deal, found[..i]) + lot.stones[..j].count(done => is_marked(deal, done))
+
+      if has_failed(deal, stone) { failed.push(stone.described.id) }
     }
   }
 
-  cents = deal.lab_fee.units.checked_mul(failed_stones) else fail Problem.too_large("lab_fee")
-  LabFees { per_stone: deal.lab_fee, failed_stones, total: Money.units(cents) }
+  cents = deal.lab_fee.units.checked_mul(failed.size) else fail Problem.too_large("lab_fee")
+  LabFees { per_stone: deal.lab_fee, failed_stones: failed.size, total: Money.units(cents) }
 }
 
 fn has_failed(deal: Deal, stone: RevaluedStone) -> Bool {
@@ -28,5 +43,63 @@ fn has_failed(deal: Deal, stone: RevaluedStone) -> Bool {
 
 // Even with the fees, the buyer never gets back more than the price.
 pub fn LabFees.added_to(self, refund: Money, price: Price) -> Money {
+  proved require 0 <= refund <= price
+
+  claim never panics
+  claim result.units == min(refund.units + @total.units, price.units)
+
   refund + min(@total, price - refund)
+}
+
+pub spec fn LabFees.are_for(self, failures: Int, deal: Deal) -> Bool {
+  @per_stone == deal.lab_fee
+    and @failed_stones == failures
+    and @total.units == deal.lab_fee.units * failures
+}
+
+pub spec fn count_failures(lots: [Lot], deal: Deal, findings: Findings) -> Int {
+  lots.sum(lot => lot.stones.count(stone => fails_its_test(stone, deal, findings)))
+}
+
+// This reads the stone's own finding, and nothing that was worked out from it but the weight.
+spec fn fails_its_test(sold: Stone, deal: Deal, findings: Findings) -> Bool {
+  claim if sold.is_as_described(findings, deal.weight_tolerance) { not result }
+
+  finding = findings.get(sold.id) else return false
+  weight = sold.regraded(finding, deal.weight_tolerance).weight
+  (finding.weight else sold.weight) < sold.weight - deal.weight_tolerance
+    or listed_rate(deal.grid, finding.treatment else sold.treatment, weight)
+      < listed_rate(deal.grid, sold.treatment, weight)
+    or not finding.matches_set
+}
+
+// How many stones were tested, and found to differ from their descriptions in any way.
+pub spec fn count_differing(lots: [Lot], deal: Deal, findings: Findings) -> Int {
+  lots.sum(lot => {
+    lot.stones.count(stone => not stone.is_as_described(findings, deal.weight_tolerance))
+  })
+}
+
+pub spec fn count_marked(deal: Deal, found: [RevaluedLot]) -> Int {
+  found.sum(lot => lot.stones.count(stone => is_marked(deal, stone)))
+}
+
+spec fn is_marked(deal: Deal, stone: RevaluedStone) -> Bool {
+  stone.regraded.weight < stone.described.weight
+    or stone.is_rejected
+    or has_worse_treatment(deal, stone)
+}
+
+pub proof fn failures_follow_the_findings(
+  deal: Deal,
+  findings: Findings,
+  lots: [Lot],
+  found: [RevaluedLot],
+) {
+  require found.size == lots.size
+  require every i, lot in lots { found[i].is_revaluation_of(lot, deal, findings) }
+
+  claim count_marked(deal, found) == count_failures(lots, deal, findings)
+  claim 0 <= count_failures(lots, deal, findings) <= count_differing(lots, deal, findings)
+  claim if found.all(lot => lot.is_as_described(deal, findings)) { count_marked(deal, found) == 0 }
 }

@@ -108,7 +108,7 @@ spec fn has_ground(deal: Deal, stone: RevaluedStone) -> Bool {
   has_worse_treatment(deal, stone) or has_lost_too_much(deal, stone)
 }
 
-spec fn has_worse_treatment(deal: Deal, stone: RevaluedStone) -> Bool {
+pub spec fn has_worse_treatment(deal: Deal, stone: RevaluedStone) -> Bool {
   found_rate = listed_rate(deal.grid, stone.regraded.treatment, stone.regraded.weight)
   promised_rate = listed_rate(deal.grid, stone.described.treatment, stone.regraded.weight)
   found_rate < promised_rate
