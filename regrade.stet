@@ -246,7 +246,8 @@ pub fn settle_with_offers(deal: Deal, findings: Findings, offers: Offers) -> Set
   validate_new_ids(offers, deal.lots())
 
   proof same_lots_either_way(deal, findings, reports, found.lots, tried.lots)
-  prove every lot in found.lots { has_rates(deal, lot) }
+  proof revaluations_have_rates(deal, findings, found.lots)
+  proof revaluations_have_rates(without_fee, reports, tried.lots)
   prove every lot in tried.lots { has_rates(deal, lot) }
   (lots, judged) = make_exchanges(deal, offers, found.lots, tried.lots)
   prove every i, lot in lots {
@@ -549,6 +550,13 @@ proof fn same_lots_either_way(
   }
 
   claim every i, lot in found { is_in_place_of(tried[i], lot) }
+}
+
+proof fn revaluations_have_rates(deal: Deal, findings: Findings, revalued: [RevaluedLot]) {
+  require are_revaluations(revalued, deal.lots(), deal, findings)
+  require are_on_the_grid(deal.lots(), deal, findings)
+
+  claim every lot in revalued { has_rates(deal, lot) }
 }
 
 proof fn same_parcel(lots: [RevaluedLot], others: [RevaluedLot]) {
