@@ -11,6 +11,8 @@ laboratory has reported. The buyer gets a refund figure and a list of returnable
    the agreed percentage of its value. If it's in a set, the whole set is returnable.
 6. The seller may offer other stones in exchange. If they put a single or a set right, they take the
    old stones' places, and all of the above goes by the parcel after the exchange.
+7. If the deal gives the laboratory's fee, each refund also has that fee for every stone that failed
+   its test. No refund goes above the price.
 
 ## The command
 
@@ -31,6 +33,7 @@ Weights are in carats, with up to three places. Money and percentages have up to
 | `price` | What was paid for the whole parcel |
 | `weight_tolerance` | A weight that's off by this much or less counts as described |
 | `max_loss_percent` | A stone that loses more of its value than this is returnable |
+| `lab_fee` | Optional: the laboratory's charge for one stone, written as the price is |
 | `grid` | For each treatment, bands of `from` and `per_carat`, rising from 0 carats |
 | `singles` | The stones that aren't in a set, each with `id`, `weight` and `treatment` |
 | `sets` | Each has `name`, `premium_percent`, `terms` and two or more `stones` |
@@ -84,6 +87,27 @@ accepted unless one of these applies, and the first that does is the reason give
 Declining isn't a failure. An offer is refused, with exit code 1, if it's for no stone of the parcel,
 if its new id is taken, or if its report would be refused as a finding.
 
+## The laboratory's fee
+
+The buyer pays the laboratory, and the seller bears the deal's `lab_fee` for each stone that fails.
+A stone fails, once at most and whether or not it's returnable, if its own report shows any of these:
+
+- It's lighter than described, beyond the tolerance.
+- It has a worse treatment, as that's judged for returns.
+- It doesn't match its set (`"matches_set": false`).
+
+Being heavier or better treated is no failure, and nor is losing a premium through another member.
+Only the findings count: a failed stone still does when it's replaced or sent back, and an offered
+stone never does. With `"lab_fee": 85` in the sample deal, S1 and O2 fail, and the statement ends:
+
+    Laboratory fees (2 failed): 170.00
+    Refund if every stone is kept: 4,172.24
+
+The fees are added to every refund figure after gains have offset losses, so a better stone doesn't
+eat them up. **A refund still stops at the price,** though the fee line gives the fees in full. So a
+buyer who sends back the whole parcel gets the price, and no fees on top. With no `lab_fee`, or one
+of 0, there's no fee line.
+
 ## The library
 
 Add it to a Stet project with `stet add DIR dealer/regrade`, where DIR is this folder and `dealer` is
@@ -116,6 +140,9 @@ Its `replacements` has each offer and its verdict, `refund_without_replacements`
 would give, and a replaced stone has `replaced_by`. It fails with an `OfferProblem` if it refuses the
 offers, and otherwise as `settle` does.
 
+A `Deal`'s `lab_fee` is 0 unless it's given. A `Settlement`'s `fees` has that fee as `per_stone`, the
+number of `failed_stones` and their `total`, which its refunds already include.
+
 ## What's proved
 
 The proofs start at the `Deal`, findings and offers that `settle` or `settle_with_offers` is given,
@@ -132,7 +159,8 @@ the three ever panics, short of running out of memory.
 If they do hold, it's settled, provided that the figures fit. They fit if no single or set as
 described, and no stone as found (with its set's premium), is valued above about 9.2 billion, and no
 stone's value is multiplied by more than the whole number of times that the price goes into about 92
-quadrillion. Beyond that, a deal may be refused as too large, but what follows holds for any that isn't.
+quadrillion. The fees have to add up to no more than that sum too. Beyond those limits, a deal may be
+refused as too large, but what follows holds for any that isn't.
 
 **Every settlement without offers.**
 
@@ -149,20 +177,20 @@ quadrillion. Beyond that, a deal may be refused as too large, but what follows h
   The reason given for a broken set is true. Both go by the weights that count, which aren't always
   the laboratory's.
 - Each revised share follows the stone's value on the grid to the nearest cent, and the refund is
-  as in step 4.
+  as in steps 4 and 7.
 - The returnable list has exactly the singles and sets of step 5, each under its own name, and the
   ground given for each stone is true. No member of a set is listed without all the others.
 - A return is accepted exactly if every name in it is on that list. A name stands for one whole
   single or set, and naming a set's member is refused. The buyer gets the original shares of what
-  goes back, plus any net loss on the rest.
+  goes back, plus any net loss on the rest, plus the fees, as far as the price.
 - The refund is from 0 to the price. Sending stones back never lowers it, or takes it above the price.
 
 **With offers.**
 
 - Offers are refused unless the deal and findings would be settled without them, no new id is a
-  stone's, a set's or another offer's, and their reports would be accepted as findings. If all that
-  holds, they're settled, provided that the revised totals without them and with all their reports
-  add up to no more than about 92 quadrillion.
+  stone's, a set's or another offer's, and their reports would be accepted as findings if there
+  were no fee. If all that holds, they're settled, provided that the revised totals without them and
+  with all their reports add up to no more than about 92 quadrillion.
 - With no offers, the settlement is `settle`'s. The refund without the replacements always is.
 - Each offer is listed once, in the stones' order, with its lot's verdict by the table above.
 - No offer changes a description, an original share or the members of a set.
@@ -172,6 +200,13 @@ quadrillion. Beyond that, a deal may be refused as too large, but what follows h
 - An accepted exchange leaves a lot that isn't returnable and, if it's a set, keeps its premium. It
   never takes away a stone that's untested or as described.
 - The rules above on the refund, the returnable list and returns hold for the parcel after the exchanges.
+
+**The fee.**
+
+- The number of failed stones is exactly the number whose own findings show one of the three
+  failures, and the fees are that many times `lab_fee`. No offer changes either figure.
+- A stone that's untested or as described never costs the seller a fee.
+- Two settlements that differ only in the fee have the same shares, verdicts and rights of return.
 
 ## What's only tested
 
@@ -183,11 +218,11 @@ quadrillion. Beyond that, a deal may be refused as too large, but what follows h
   panic. A number's range, such as a weight's being above 0, is checked as the file is read.
 
 Whole settlements, returns and printed statements are compared with a slow model (src/model.tests
-and src/statement_model.tests) on generated parcels, with and without offers. Those have up to four
-treatments, several price jumps, rates of 0, weights in thousandths and percentages in hundredths,
-but only ordinary names.
+and src/statement_model.tests) on generated parcels, with and without offers and a fee. Those have up
+to four treatments, several price jumps, rates of 0, weights in thousandths and percentages in
+hundredths, but only ordinary names.
 Awkward and very long names are tried in each place that the statement prints one (src/names.tests).
-One script settles a parcel of 200,000 stones, also with an offer for each, and another uses the
-library from a separate project.
+One script settles a parcel of 200,000 stones, also with an offer and a fee for each, and another uses
+the library from a separate project.
 
 NOTES.md has the choices made where the specification is silent.
