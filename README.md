@@ -149,6 +149,14 @@ The proofs start at the `Deal`, findings and offers that `settle` or `settle_wit
 and stop at the `Settlement` that it returns and that settlement's `refund_after_returning`. None of
 the three ever panics, short of running out of memory.
 
+They take for granted what the types require: weights above 0, no negative amount, a greatest loss of
+100% at most, no blank name, bands that rise from 0 carats, and two or more stones in a set. The
+command checks those as it reads a file. **A library caller has to check them itself:** building a
+value that breaks one, such as a `Finding` with a weight of 0, panics and gives no `Problem`.
+
+Below, a *lot* is a single stone or a whole set. The *weight that counts* is the described one if the
+laboratory's is within the tolerance of it, and otherwise the laboratory's.
+
 **Which deals are settled.** A deal is refused unless all of these hold:
 
 - It has a stone, and no two stones or sets share a name.
@@ -156,30 +164,33 @@ the three ever panics, short of running out of memory.
 - Each finding is for a stone of the parcel, gives no treatment that the grid lacks, and doesn't say
   that a single fails to match a set.
 
-If they do hold, it's settled, provided that the figures fit. They fit if no single or set as
-described, and no stone as found (with its set's premium), is valued above about 9.2 billion, and no
-stone's value is multiplied by more than the whole number of times that the price goes into about 92
-quadrillion. The fees have to add up to no more than that sum too. Beyond those limits, a deal may be
-refused as too large, but what follows holds for any that isn't.
+If they do hold, it's settled, provided that it's within these limits:
+
+- The grid values no lot as described, and no stone as found, above about 9.2 billion. Both values
+  include the set's premium.
+- The price, times the most that any stone's value is multiplied by (rounded up to a whole number),
+  is no more than about 92 quadrillion. So is the total of the fees.
+
+Beyond them, a deal may be refused as too large, but what follows holds for any that isn't.
 
 **Every settlement without offers.**
 
 - The stones' original shares add up exactly to the parcel price, and none is negative.
 - They're in proportion to the grid's values as described, premiums included. A single or a whole
   set is less than one cent from its exact part of the price, and a set's member less than two.
-- A weight within the tolerance counts as the described weight, for pricing, matching and returns.
-  A single or a set with no other difference keeps its shares and isn't returnable, and a parcel
-  with no other difference has no refund.
-- A stone is marked as tested exactly if it has a report, as rejected exactly if that says it doesn't
-  match its set, and as confirmed exactly if nothing in it differs, beyond the tolerance.
+- Pricing, matching and returns all go by the weights that count. A lot whose only differences are
+  within the tolerance keeps its shares and isn't returnable, and a parcel of such lots has no refund.
+- Each stone's marks are true to its report: tested if it has one, rejected if that says it doesn't
+  match its set, and confirmed if that shows no difference beyond the tolerance.
 - A stone that's as described keeps its share, unless its own set loses a premium.
 - A set keeps its premium exactly while its members meet the terms and the laboratory rejects none.
-  The reason given for a broken set is true. Both go by the weights that count, which aren't always
-  the laboratory's.
-- Each revised share follows the stone's value on the grid to the nearest cent, and the refund is
-  as in steps 4 and 7.
-- The returnable list has exactly the singles and sets of step 5, each under its own name, and the
-  ground given for each stone is true. No member of a set is listed without all the others.
+  The reason given for a broken set is true. Both go by the weights that count, so the laboratory's
+  own weights could give the opposite answer.
+- Each revised share is the original one scaled by the change in the stone's value on the grid, to
+  the nearest cent. The refund is the parcel's net loss, if any, plus the fees, as far as the price.
+- The returnable list has exactly the lots in which a stone has a worse treatment or has lost more
+  than the agreed percentage. Each is listed whole, under its own name, with a true ground for
+  each stone.
 - A return is accepted exactly if every name in it is on that list. A name stands for one whole
   single or set, and naming a set's member is refused. The buyer gets the original shares of what
   goes back, plus any net loss on the rest, plus the fees, as far as the price.
@@ -189,10 +200,13 @@ refused as too large, but what follows holds for any that isn't.
 
 - Offers are refused unless the deal and findings would be settled without them, no new id is a
   stone's, a set's or another offer's, and their reports would be accepted as findings if there
-  were no fee. If all that holds, they're settled, provided that the revised totals without them and
-  with all their reports add up to no more than about 92 quadrillion.
-- With no offers, the settlement is `settle`'s. The refund without the replacements always is.
-- Each offer is listed once, in the stones' order, with its lot's verdict by the table above.
+  were no fee.
+- Otherwise they're settled, within one more limit: the revised total with no offer, plus the revised
+  total with every offer's report, is no more than about 92 quadrillion.
+- The refund without the replacements is the one that `settle` gives. With no offers, so is the whole
+  settlement.
+- Each offer is listed once, in the stones' order, with the verdict that the table under "An exchange"
+  gives its lot.
 - No offer changes a description, an original share or the members of a set.
 - A single or a set with no offer, or whose offers are declined, is exactly as it is without offers.
 - One whose offers are accepted is as `settle` revalues it with the new reports in place of the old,
@@ -215,7 +229,7 @@ refused as too large, but what follows holds for any that isn't.
 - That an accepted lot's figures are the same to the last cent whatever is offered for other lots.
 - Which problem a refusal names, and its wording.
 - All of the command: reading the files, printing the statement, the exit codes, and that it doesn't
-  panic. A number's range, such as a weight's being above 0, is checked as the file is read.
+  panic.
 
 Whole settlements, returns and printed statements are compared with a slow model (src/model.tests
 and src/statement_model.tests) on generated parcels, with and without offers and a fee. Those have up
