@@ -5,6 +5,7 @@ import ./draws { drawn_parcels }
 import ./model { expected_outcome }
 import ./samples { offer }
 import ./statement_model { expected_statement }
+import ./viewer { Page }
 
 const deal_json: [u8] = embed "../sample/deal.json"
 const findings_json: [u8] = embed "../sample/findings.json"
@@ -541,5 +542,52 @@ test "a fee is unreadable wherever a price would be" with scenarios {
     as_price = run_with_deal_changed("15000.00", amount)
     expect as_fee
       == CommandResult { exit_code: 2, stderr: as_price.stderr.replace("price", "lab_fee") }
+  })
+}
+
+// The rows as they're seen from left to right, so a Hebrew or Arabic word is written backward.
+fn rows_seen(run: CommandResult, page: Page) -> List<Text> {
+  run.stdout.lines().map(line => page.lay_out(line).words().list().join(" "))
+}
+
+test "a Hebrew name that ends in a figure doesn't pass for the refund" with scenarios {
+  name = "\u{5d6}\u{5d5}\u{5d2} 900.00"
+  with_sample(() => {
+    write_file("deal", deal_json.replace("ovals", name))
+    seen = rows_seen(run_command("deal findings --return '{name}'"), each(Page.all))
+    expect seen.last() == "Refund on returning 900.00 \u{5d2}\u{5d5}\u{5d6}: 7,004.13"
+    expect seen[4]
+      == "O1 900.00 \u{5d2}\u{5d5}\u{5d6} 1.210 ct unheated as described 2,232.17 1,941.02"
+  })
+}
+
+fn with_hebrew_treatments(file: [u8]) -> List<u8> {
+  file
+    .replace("unheated", `\u05d8\u05d1\u05e2\u05d9`)
+    .replace("heated", `\u05de\u05d7\u05d5\u05de\u05dd`)
+}
+
+test "Hebrew treatments leave the original share before the revised one" with scenarios {
+  with_sample(() => {
+    write_file("deal", with_hebrew_treatments(deal_json))
+    write_file("findings", with_hebrew_treatments(findings_json))
+    seen = rows_seen(run_command("deal findings"), each(Page.all))
+    unheated = "\u{5d9}\u{5e2}\u{5d1}\u{5d8}"
+    expect seen[1] == "S1 2.030 ct {unheated} 1.960 ct {unheated} 5,644.46 3,144.13"
+    expect seen.last() == "Refund if every stone is kept: 4,002.24"
+  })
+}
+
+test "Arabic digits and letters, and a Hebrew id, leave an exchange in order" with scenarios {
+  old_id = "\u{663}\u{664}"
+  with_sample(() => {
+    write_file("deal", deal_json.replace("O2", old_id).replace("ovals", `\u0632\u0648\u062c`))
+    write_file("findings", findings_json.replace("O2", old_id))
+    run = run_with_offers_json(offers_json.replace("O2", old_id).replace("N1", `\u05d0\u05d1`))
+    seen = rows_seen(run, each(Page.all))
+    (set, new_id) = ("\u{62c}\u{648}\u{632}", "\u{5d1}\u{5d0}")
+    expect seen[5] == "{old_id} {set} 1.240 ct unheated replaced by {new_id} 2,287.51 2,287.51"
+    expect seen.has("{old_id} {new_id} 1.230 ct unheated accepted")
+    expect seen.last() == "Refund if every stone is kept: 2,484.45"
   })
 }
