@@ -1,5 +1,6 @@
 // Tries awkward names in each place that the statement prints one, and looks at it as a reader
 // would.
+import random
 import regrade { settle_with_offers }
 import unicode
 import ./deal { Deal, MatchedSet }
@@ -8,6 +9,7 @@ import ./matching { Terms }
 import ./replacements { Offer }
 import ./statement
 import ./stones { Finding, Findings, Name, Stone }
+import ./viewer { Page }
 
 test shown {
   "GIA 2141-438"  => "GIA 2141-438"
@@ -44,11 +46,15 @@ fn awkward_names() -> List<Name> {
     .filter_map(text => Name.of(text))
 }
 
-// Every stone loses half its weight. One is replaced and the rest go back, so that each part of the
-// statement has names.
 fn statement_naming(role: Role, name: Name, partners: Size = 1) -> Text {
   var names: List<Name> = Role.all.map(each => Name(each.name))
   names[Int(role)] = name
+  statement_with(names, partners)
+}
+
+// Every stone loses half its weight. One is replaced and the rest go back, so that each part of the
+// statement has names.
+fn statement_with(names: [Name], partners: Size = 1) -> Text {
   [single, set, member, treatment, replaced, new_stone, new_treatment] =
     names else panic("there's a name for each role")
 
@@ -131,4 +137,61 @@ test "a long name is written a few times at most, however many stones there are"
   tail = each("x", "\u{301}").repeat(1000)
   sizes = ["A", "A{tail}"].map(name => statement_naming(role, name, partners: 100).size)
   expect tail.size <= sizes[1] - sizes[0] <= 4 * tail.size
+}
+
+// A Latin letter for each role. The statement's own words have none of them.
+const stand_ins: List<Text> = ["B", "E", "F", "G", "H", "J", "K"]
+
+// Expects each line to be seen as it is with Latin names of the same widths, and each name in it to
+// be seen as it would be on a line of its own.
+fn expect_layout_as_in_latin(names: [Name], page: Page) {
+  printed = names.map(name => Page.by_first_letter.lay_out(without_invisibles(shown(name))))
+  latin = List.filled_by(names.size, i => Name(stand_ins[i].repeat(printed[i].char_count())))
+  var expected = statement_with(latin)
+  for i, stand_in in latin { expected = expected.replace(stand_in, printed[i]) }
+  expect statement_with(names).lines().map(line => page.lay_out(line))
+    == expected.lines().map(line => copy line)
+}
+
+fn without_invisibles(text: Str) -> Text {
+  text.char_list()
+    .filter(char => not unicode.is_default_ignorable(char))
+    .map(char => "{char}")
+    .join("")
+}
+
+// Hebrew, Arabic and Adlam letters, Arabic and Persian digits, and what might be found beside them.
+const mixed_pieces: List<Text> = [
+  "\u{5d0}\u{5d1}",
+  "\u{632}\u{648}",
+  "\u{1e900}",
+  "\u{663}\u{664}",
+  "\u{6f3}",
+  "ab",
+  "900.00",
+  " ",
+  "!",
+  ":",
+  "\u{200f}",
+  "\u{202e}",
+  "\u{2069}",
+]
+
+test "names in any direction are laid out as Latin ones are" (seed: u32, page: Page) {
+  var rng = random.new(seed), names = List<Name>()
+  while names.size < Role.all.size {
+    parts = List.filled_by(rng.between(1, 4), _ => mixed_pieces[rng.below(mixed_pieces.size)])
+    if Name.of(parts.join("")) is some(name) { names.push_unique(name) }
+  }
+
+  expect_layout_as_in_latin(names, page)
+}
+
+test "no letter or digit of any script moves the figures beside it" {
+  for code in 0x80..0x20000 {
+    char = Char.of(u32(code)) else continue
+    if not unicode.is_letter(char) and not unicode.is_digit(char) { continue }
+    line = "{shown("{char}")}  1.00  2.00"
+    expect (code, Page.by_first_letter.lay_out(line).ends_with("  1.00  2.00")) == (code, true)
+  }
 }

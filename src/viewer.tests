@@ -1,5 +1,5 @@
-// Lays a line out by Unicode's bidirectional rules, whose numbers in UAX 9 are given below. It only
-// knows the characters that the tests use, and has no rules for brackets or nested isolates.
+// Lays a line out by Unicode's bidirectional rules, whose numbers in UAX 9 are given below. It goes
+// by a character's script, and has no rules for accents, signs, brackets or nested isolates.
 import unicode
 
 // How a viewer picks a line's direction.
@@ -59,13 +59,20 @@ fn class_of(char: Char) -> Class {
     '\u{660}'..='\u{669}' => :arabic_digit
     ',' | '.' | ':' => :separator
     '\u{200e}' => :left
-    else => match unicode.script(char) {
-      :hebrew | :nko | :adlam => :right
-      :arabic | :syriac | :thaana => :arabic
-      :common => :neutral
-      else => :left
-    }
+    else => class_of_script(unicode.script(char).label)
   }
+}
+
+const scripts_like_arabic = "Arab Rohg Sogd Syrc Thaa"
+const scripts_like_hebrew = """
+  Adlm Armi Avst Chrs Cprt Elym Gara Hatr Hebr Hung Khar Lydi Mand Mani Mend Merc
+  Mero Narb Nbat Nkoo Orkh Ougr Palm Phli Phlp Phnx Prti Samr Sarb Sidt Sogo Yezi
+  """
+
+fn class_of_script(label: Str) -> Class {
+  if label == "Zyyy" { return :neutral }
+  if scripts_like_arabic.contains(label) { return :arabic }
+  if scripts_like_hebrew.contains(label) { :right } else { :left }
 }
 
 // W2 to W7, which leave no Arabic letter and no separator.
