@@ -17,8 +17,8 @@
 7. The original shares are in proportion to the grid's values as described, apart from rounding.
 8. A name stands for one stone or one set, since returns are chosen by name.
 9. A valid deal is settled, unless it's too large to work out exactly.
-10. No name can pass for a total or a refund in the statement, and no stone reads "as described"
-    against its report.
+10. No name, in any script, moves a figure in the statement or passes for one, and no stone reads
+    "as described" against its report.
 11. A replacement never counts for more than was paid for the stone that it replaces, and no offer
     changes an original share.
 12. An accepted exchange leaves a lot that isn't returnable and, if it's a set, is whole and keeps
@@ -60,8 +60,12 @@
   a quote, a backslash, a stray space or an invisible character, and spells the last two out where
   needed, as in `"S1\u{200f}"`. `--return` takes the name itself. Letters that only look alike, such
   as a Latin and a Cyrillic O, are printed as they are.
-- A name may have any length. A cell of over 200 bytes doesn't widen its column, and a set's name that
-  long is written beside its first member only, with a ditto mark (") beside the others.
+- A name with right-to-left letters or digits is printed between invisible marks, outside any quotes:
+  U+200E U+2068 before it, and U+2069 U+200E after. The line then runs from left to right, and the name
+  in the direction of its own first letter. Persian digits alone move nothing, and get no marks.
+- A name may have any length. A cell of over 200 bytes, not counting those marks, doesn't widen its
+  column, and a set's name that long is written beside its first member only, with a ditto mark (")
+  beside the others.
 - A deal is refused if it has no stones, a stone that the grid values at 0 as described, or a set
   that breaks its own terms as described. A stone may be *found* worthless, by a rate of 0.
 - A treatment that the grid doesn't list is refused, whether described or found.

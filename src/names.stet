@@ -1,14 +1,15 @@
 // Writes the parties' names for their stones, sets and treatments so that they can't mislead.
 import unicode { is_default_ignorable, is_printable }
+import ./direction { isolated }
 
 // Returns an ordinary name as it is. Any other is quoted, with what a reader couldn't see spelled
-// out.
+// out. Either is isolated if it has right-to-left letters or digits.
 pub fn shown(name: Str) -> Text {
   spelled = spelled_out(name)
 
   // Commas and colons are the statement's own separators.
   is_ordinary = spelled == name and name.trim() == name and not name.has(',') and not name.has(':')
-  if is_ordinary { spelled } else { "\"{spelled}\"" }
+  isolated(if is_ordinary { spelled } else { "\"{spelled}\"" })
 }
 
 fn spelled_out(name: Str) -> Text {

@@ -21,6 +21,12 @@ test shown {
   `the "Star" \2` => `"the \"Star\" \\2"`
 }
 
+test "only a name with right-to-left letters or digits gets direction marks, outside any quotes" {
+  expect shown("\u{5d0} 1") == "\u{200e}\u{2068}\u{5d0} 1\u{2069}\u{200e}"
+  expect shown("\u{663}\u{2069}") == "\u{200e}\u{2068}\"\u{663}\\u\{2069}\"\u{2069}\u{200e}"
+  expect shown("S\u{6f1}\u{60c}\u{6f2}") == "S\u{6f1}\u{60c}\u{6f2}"
+}
+
 type Role = single | set | member | treatment | replaced | new_stone | new_treatment
 
 const pieces: List<Text> = [
@@ -185,6 +191,12 @@ test "names in any direction are laid out as Latin ones are" (seed: u32, page: P
   }
 
   expect_layout_as_in_latin(names, page)
+}
+
+test "direction marks don't count toward the 200 bytes that a column makes room for" {
+  var names: List<Name> = Role.all.map(each => Name(each.name))
+  names[Int(Role.set)] = "\u{5d0}".repeat(100)
+  expect_layout_as_in_latin(names, :left_to_right)
 }
 
 test "no letter or digit of any script moves the figures beside it" {

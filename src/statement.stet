@@ -4,6 +4,7 @@ import regrade {
   LabFees, Money, Replacement, ReturnableLot, RevaluedLot, RevaluedStone, Settlement, Stone,
 }
 import unicode { Align, display_width, pad_end, pad_start }
+import ./direction { size_without_marks }
 import ./names { shown }
 
 // In bytes. A longer cell is written whole, but other rows neither make room for it nor repeat it,
@@ -48,7 +49,7 @@ fn stone_table(settled: Settlement) -> Text {
   var rows: List<List<Text>> = [["Stone", "Set", "Described", "Counted", "Share", "Revised"]]
   for lot in settled.lots {
     set_name: Text = if lot.standing is :single { "" } else { shown(lot.name) }
-    ditto: Text = if set_name.size <= longest_ordinary_cell { set_name } else { "\"" }
+    ditto: Text = if is_very_long(set_name) { "\"" } else { set_name }
     for i, stone in lot.stones {
       rows.push([
         row_label(stone.described.id),
@@ -110,7 +111,7 @@ fn columns(rows: [List<Text>], alignments: [Align]) -> Text {
   var widths = List.filled(alignments.size, 0)
   for row in rows {
     for i, cell in row {
-      if cell.size <= longest_ordinary_cell { widths[i] = max(widths[i], display_width(cell)) }
+      if not is_very_long(cell) { widths[i] = max(widths[i], display_width(cell)) }
     }
   }
 
@@ -127,6 +128,7 @@ fn columns(rows: [List<Text>], alignments: [Align]) -> Text {
   text
 }
 
+fn is_very_long(cell: Str) -> Bool { size_without_marks(cell) > longest_ordinary_cell }
 fn row_label(name: Str) -> Text { "  {shown(name)}" }
 fn grade(stone: Stone) -> Text { "{stone.weight} ct {shown(stone.treatment)}" }
 fn money(amount: Money) -> Text { amount.text().with_commas() }

@@ -1,0 +1,33 @@
+// Keeps right-to-left text from moving what's beside it, in a viewer that follows Unicode's
+// bidirectional rules.
+import unicode { category }
+
+// The isolate lets the text run in its own direction. The left-to-right marks outside it keep the
+// line in order even in a viewer that doesn't know isolates.
+const opening_marks = "\u{200e}\u{2068}"
+const closing_marks = "\u{2069}\u{200e}"
+
+// Puts invisible marks around text that needs them. It mustn't have direction marks of its own.
+pub fn isolated(take text: Text) -> Text {
+  if text.chars.any(is_right_to_left) { opening_marks + text + closing_marks } else { text }
+}
+
+// In bytes, of text in which any number of parts have been isolated.
+pub fn size_without_marks(text: Str) -> Int {
+  text.size - text.count(opening_marks) * (opening_marks.size + closing_marks.size)
+}
+
+// This goes by the blocks that Unicode keeps for such scripts. A viewer takes any character there
+// that it doesn't know to run from right to left, so only long-standing exceptions are left out.
+fn is_right_to_left(char: Char) -> Bool {
+  match Int(char) {
+    // Persian digits, and signs with no direction of their own, such as the Arabic comma.
+    0x6f0..=0x6f9 => false
+    0x606 | 0x607 | 0x609 | 0x60a | 0x60c | 0x60e | 0x60f | 0x66a | 0x6de | 0x6e9 => false
+    0x7f6..=0x7f9 | 0xfb29 | 0xfd3e | 0xfd3f | 0xfdfd => false
+    0x590..=0x7fc => category(char) is not :nonspacing_mark
+    0x7fd..=0x8ff | 0xfb1d..=0xfdff | 0xfe70..=0xfefe => true
+    0x10800..=0x10fff | 0x1e800..=0x1efff => true
+    else => false
+  }
+}
