@@ -1,9 +1,9 @@
 // These tests run the real main on a simulated machine.
-import regrade { Offer }
+import regrade { Band, Finding, Name, Offer, Price }
 import server/scenarios { CommandResult, run_command, write_file }
 import ./draws { drawn_parcels }
 import ./model { expected_outcome }
-import ./samples { offer }
+import ./samples { offer, stone }
 import ./statement_model { expected_statement }
 import ./viewer { Page }
 
@@ -524,7 +524,8 @@ test "with a fee of 0, the statement is as with none" with scenarios {
 
 test "the fees are given in full when the refund stops at the price" with scenarios {
   with_lab_fee("6000", () => {
-    expect run_command("deal findings").stdout.ends_with(fee_lines(2, "12,000.00", "15,000.00"))
+    refund = "15,000.00 (stops at the price, leaving out 1,002.24 of the fees)"
+    expect run_command("deal findings").stdout.ends_with(fee_lines(2, "12,000.00", refund))
   })
 }
 
@@ -589,5 +590,70 @@ test "Arabic digits and letters, and a Hebrew id, leave an exchange in order" wi
     expect seen[5] == "{old_id} {set} 1.240 ct unheated replaced by {new_id} 2,287.51 2,287.51"
     expect seen.has("{old_id} {new_id} 1.230 ct unheated accepted")
     expect seen.last() == "Refund if every stone is kept: 2,484.45"
+  })
+}
+
+// Each stone is sold as 1.00 ct unheated. The last is found heated, and so is worth half.
+fn with_small_deal(lab_fee: Price, scene: fn(), ids: [Name] = ["A"]) {
+  var agreed = Deal {
+    price: 3000,
+    weight_tolerance: 0.02,
+    max_loss_percent: 20,
+    grid: Map(),
+    lab_fee,
+  }
+
+  agreed.grid["unheated"] = [Band { from: 0, per_carat: 2000 }]
+  agreed.grid["heated"] = [Band { from: 0, per_carat: 1000 }]
+  agreed.singles = ids.map(id => stone(id, 1))
+  findings: Findings = Map.of(ids.last_items(1), id => (id, Finding { treatment: "heated" }))
+  scenarios.run(main, autostart: false, () => {
+    write_file("deal", json.encode(agreed))
+    write_file("findings", json.encode(findings))
+    scene()
+  })
+}
+
+// The lines after the last blank one.
+fn ending(run: CommandResult) -> List<Text> {
+  paragraph = run.stdout.split_text("\n\n").last() else panic("a split has at least one part")
+  paragraph.lines().map(line => copy line)
+}
+
+test "a return that stops at the price says how much of the fees it leaves out" with scenarios {
+  with_small_deal(85, () => {
+    expect ending(run_command("deal findings --return A")) == [
+      "Laboratory fees (1 failed): 85.00",
+      "Refund if every stone is kept: 1,585.00",
+      "Refund on returning A: 3,000.00 (stops at the price, leaving out 85.00 of the fees)",
+    ]
+  })
+}
+
+test "with no fee, a return of the whole parcel has no note" with scenarios {
+  with_small_deal(0, () => {
+    expect ending(run_command("deal findings --return A")).last()
+      == "Refund on returning A: 3,000.00"
+  })
+}
+
+test "a refund that only just reaches the price has no note" with scenarios {
+  with_small_deal(1500, () => {
+    expect ending(run_command("deal findings")).last() == "Refund if every stone is kept: 3,000.00"
+  })
+}
+
+test "each refund leaves out its own part of the fees" with scenarios {
+  with_small_deal(1600, () => {
+    expect ending(run_command("deal findings --return A")) == [
+      "Laboratory fees (1 failed): 1,600.00",
+      "Refund if every stone is kept: 3,000.00 (stops at the price, leaving out 100.00 of the fees)",
+      "Refund on returning A: 3,000.00 (stops at the price, leaving out 1,600.00 of the fees)",
+    ]
+    expect ending(run_with_offers([("A", offer("N", 1))])) == [
+      "Laboratory fees (1 failed): 1,600.00",
+      "Refund without the replacements: 3,000.00 (stops at the price, leaving out 100.00 of the fees)",
+      "Refund if every stone is kept: 1,600.00",
+    ]
   })
 }
