@@ -1,4 +1,4 @@
-import regrade { settle, settle_with_offers }
+import regrade { Deal, settle, settle_with_offers }
 import ./draws { drawn_parcels }
 import ./model { expected_outcome }
 import ./samples { sample_deal }
@@ -19,6 +19,30 @@ test "the whole statement of a parcel with offers is the model's" (seed: u32, ch
     returned = outcome.chosen_returns(choice)
     expect write(settle_with_offers(parcel.deal, parcel.findings, parcel.offers), Set.of(returned))
       == expected_statement(parcel, outcome, returned)
+  }
+}
+
+// The amounts on each refund line, in cents: the refund, and then any in a note.
+fn refund_figures(printed: Str) -> List<List<Int>> {
+  printed.lines().filter(line => line.starts_with("Refund")).map(line => {
+    after_colon = line.cut(':').1 else panic("a refund follows a colon")
+    after_colon.words().filter_map(word => word.replace(",", "").replace(".", "").to_int())
+  })
+}
+
+test "each refund line accounts for every cent of the fees" (seed: u32, choice: u8) {
+  for parcel in drawn_parcels(seed, 10, with_offers: true) {
+    charged = settle_with_offers(parcel.deal, parcel.findings, parcel.offers)
+    free = settle_with_offers(Deal { ..parcel.deal, lab_fee: 0 }, parcel.findings, parcel.offers)
+    returned = Set.of(expected_outcome(parcel).chosen_returns(choice))
+    without_fees = refund_figures(write(free, returned))
+    for i, figures in refund_figures(write(charged, returned)) {
+      expect figures.sum() == without_fees[i][0] + charged.fees.total.units
+      expect figures[0] <= parcel.deal.price.units
+      if figures.size > 1 {
+        expect figures[0] == parcel.deal.price.units and figures[1] > 0
+      }
+    }
   }
 }
 
