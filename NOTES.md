@@ -1,18 +1,12 @@
 # Notes
 
-## Open questions for the owner
-- **May the laboratory's fees take a refund above the price?** The fee's ticket adds them to every
-  refund, but rule 5 says that the buyer never gets back more than was paid, and the ticket doesn't
-  lift it. So each refund stops at the price, while the fee line still gives the fees in full. A buyer
-  who sends back a whole parcel bought for 3,000 gets 3,000, and none of the fees. If "what was paid"
-  should take in the fees, rule 5 has to say so.
-
 ## Rules that must always hold
 1. The stones' original shares add up exactly to the parcel price.
 2. A difference within the agreed tolerance changes nothing.
 3. A matched set keeps its premium only while every member meets the matching terms.
 4. A returnable set goes back whole.
-5. The buyer never gets back more than was paid, and is never asked for more.
+5. The buyer never gets back more than was paid, even with the fees, and is never asked for more. The
+   statement says whenever that leaves out any of the fees.
 6. A stone that is as described keeps its share, unless its own set breaks.
 7. The original shares are in proportion to the grid's values as described, apart from rounding.
 8. A name stands for one stone or one set, since returns are chosen by name.

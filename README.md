@@ -105,8 +105,13 @@ stone never does. With `"lab_fee": 85` in the sample deal, S1 and O2 fail, and t
 
 The fees are added to every refund figure after gains have offset losses, so a better stone doesn't
 eat them up. **A refund still stops at the price,** though the fee line gives the fees in full. So a
-buyer who sends back the whole parcel gets the price, and no fees on top. With no `lab_fee`, or one
-of 0, there's no fee line.
+buyer who sends back the whole parcel gets the price, and no fees on top. Each refund line says when
+the price cut it short, and by how much:
+
+    Refund on returning A: 3,000.00 (stops at the price, leaving out 85.00 of the fees)
+
+A refund that only just reaches the price has no such note. With no `lab_fee`, or one of 0, there's
+no fee line.
 
 ## The library
 
@@ -141,7 +146,9 @@ would give, and a replaced stone has `replaced_by`. It fails with an `OfferProbl
 offers, and otherwise as `settle` does.
 
 A `Deal`'s `lab_fee` is 0 unless it's given. A `Settlement`'s `fees` has that fee as `per_stone`, the
-number of `failed_stones` and their `total`, which its refunds already include.
+number of `failed_stones` and their `total`, which its refunds already include as far as the price.
+What each refund leaves out is in `fees_left_out`, `fees_left_out_without_replacements` and
+`fees_left_out_after_returning(names)`.
 
 ## What's proved
 

@@ -65,18 +65,24 @@ pub type Settlement {
   pub readonly price: Price,
   pub readonly lots: List<RevaluedLot>,  // These are in the order of `Deal.lots`.
   pub readonly revised_total: Money,
-  pub readonly fees: LabFees,  // These count toward every refund, as far as the price.
-  pub readonly refund: Money,  // What the seller owes if the buyer keeps every stone.
+  pub readonly fees: LabFees,         // These count toward every refund, as far as the price.
+  pub readonly refund: Money,         // What the seller owes if the buyer keeps every stone.
+  pub readonly fees_left_out: Money,  // What `refund` loses by stopping at the price.
   pub readonly returnable: List<ReturnableLot>,
   // Every offer, in the order of the stones in `lots`.
   pub readonly replacements: List<Replacement>,
   pub readonly refund_without_replacements: Money,
+  pub readonly fees_left_out_without_replacements: Money,
 }
   claim total_share(@lots) == @price.units
   claim total_revised_share(@lots) == @revised_total.units
   claim @refund.units
     == min(max(@price - @revised_total, 0).units + @fees.total.units, @price.units)
   claim every lot in @lots { lot.has_no_negative_share() }
+
+  // Each cent of the fees is either in the refund or said to be left out.
+  claim @refund.units + @fees_left_out.units
+    == max(@price - @revised_total, 0).units + @fees.total.units
 
   // Returns are chosen by name, so a name has to stand for one whole lot, and never for a member.
   claim @lots.all_distinct(lot => lot.name)
@@ -105,7 +111,9 @@ pub fn settle(deal: Deal, findings: Findings) -> Settlement fails Problem {
   claim if succeeds { are_revaluations(result.lots, deal.lots(), deal, findings) }
   claim if succeeds { lists_returnable_lots(result.returnable, deal, result.lots) }
   claim if succeeds {
-    result.replacements.is_empty() and result.refund_without_replacements == result.refund
+    result.replacements.is_empty()
+      and result.refund_without_replacements == result.refund
+      and result.fees_left_out_without_replacements == result.fees_left_out
   }
 
   claim if succeeds { result.fees.are_for(failures, deal) }
@@ -164,16 +172,20 @@ pub fn settle(deal: Deal, findings: Findings) -> Settlement fails Problem {
 
   proof failures_follow_the_findings(deal, findings, lots, revalued)
   lab_fees = fees_due(deal, revalued)
-  refund = refund_due(deal.price, revised_total, lab_fees)
+  loss = net_loss(deal.price, revised_total)
+  refund = lab_fees.added_to(loss, deal.price)
+  fees_left_out = lab_fees.left_out_of(loss, deal.price)
   Settlement {
     price: deal.price,
     lots: revalued,
     revised_total,
     fees: lab_fees,
     refund,
+    fees_left_out,
     returnable,
     replacements: [],
     refund_without_replacements: refund,
+    fees_left_out_without_replacements: fees_left_out,
   }
 }
 
@@ -202,6 +214,7 @@ pub fn settle_with_offers(deal: Deal, findings: Findings, offers: Offers) -> Set
     result.price == before.price
       and result.fees == before.fees
       and result.refund_without_replacements == before.refund
+      and result.fees_left_out_without_replacements == before.fees_left_out
       and if offers.is_empty() { result == before }
   }
 
@@ -263,24 +276,27 @@ pub fn settle_with_offers(deal: Deal, findings: Findings, offers: Offers) -> Set
 
   prove total_revised_share(lots) <= found.revised_total.units + tried.revised_total.units
   revised_total = add_revised_shares(lots)
+  loss = net_loss(deal.price, revised_total)
   returnable = returnable_lots(deal, lots)
   Settlement {
     price: deal.price,
     lots,
     revised_total,
     fees: found.fees,
-    refund: refund_due(deal.price, revised_total, found.fees),
+    refund: found.fees.added_to(loss, deal.price),
+    fees_left_out: found.fees.left_out_of(loss, deal.price),
     returnable,
     replacements: judged,
     refund_without_replacements: found.refund,
+    fees_left_out_without_replacements: found.fees_left_out,
   }
 }
 
 // Gains offset losses, but never the fees, and the agreed price is the most that the buyer pays.
-fn refund_due(price: Price, revised_total: Money, lab_fees: LabFees) -> Money {
+fn net_loss(price: Price, revised_total: Money) -> Money {
   proved require revised_total >= 0
 
-  lab_fees.added_to(max(price - revised_total, 0), price)
+  max(price - revised_total, 0)
 }
 
 // Returns all that the seller owes if the buyer sends back these singles and sets. They are
@@ -290,10 +306,7 @@ pub fn Settlement.refund_after_returning(self, names: Set<Text>) -> Money fails 
   claim never panics
   claim succeeds == every name in names { @returnable.any(lot => lot.name == name) }
   claim if succeeds {
-    kept = @lots.filter(lot => not names.has(lot.name))
-    returned = @lots.filter(lot => names.has(lot.name))
-    for_stones = total_share(returned) + max(total_share(kept) - total_revised_share(kept), 0)
-    result.units == min(for_stones + @fees.total.units, @price.units)
+    result.units == min(owed_for_stones(@lots, names) + @fees.total.units, @price.units)
   }
 
   // Only a lot that was listed goes back, and then all of it. Naming a set's member is refused.
@@ -311,6 +324,33 @@ pub fn Settlement.refund_after_returning(self, names: Set<Text>) -> Money fails 
 
   // Returning stones never costs the buyer, and never brings back more than was paid.
   claim if succeeds { @refund <= result <= @price }
+
+  @fees.added_to(@refund_before_fees(names), @price)
+}
+
+// Returns what `refund_after_returning` loses by stopping at the price.
+pub fn Settlement.fees_left_out_after_returning(self, names: Set<Text>) -> Money fails Problem {
+  claim never panics
+  claim succeeds == every name in names { @returnable.any(lot => lot.name == name) }
+
+  // Each cent of the fees is either in the refund or said to be left out.
+  claim if succeeds and @refund_after_returning(names) returns refund {
+    refund.units + result.units == owed_for_stones(@lots, names) + @fees.total.units
+  }
+
+  // Only fees are ever left out, and only from a refund of the whole price.
+  claim if succeeds and @refund_after_returning(names) returns refund {
+    0 <= result <= @fees.total and (result == 0 or refund == @price)
+  }
+
+  @fees.left_out_of(@refund_before_fees(names), @price)
+}
+
+fn Settlement.refund_before_fees(self, names: Set<Text>) -> Money {
+  claim never panics
+  claim succeeds == every name in names { @returnable.any(lot => lot.name == name) }
+  claim if succeeds { result.units == owed_for_stones(@lots, names) }
+  claim if succeeds { max(@price - @revised_total, 0) <= result <= @price }
 
   returnable_names = Set.of(@returnable.map(lot => lot.name))
   for name in names {
@@ -333,7 +373,7 @@ pub fn Settlement.refund_after_returning(self, names: Set<Text>) -> Money fails 
     kept_revised_share += lot.stones.sum(stone => stone.revised_share)
   }
 
-  @fees.added_to(@price - min(kept_share, kept_revised_share), @price)
+  @price - min(kept_share, kept_revised_share)
 }
 
 fn Settlement.refusal_to_take_back(self, name: Str) -> Problem {
@@ -461,6 +501,13 @@ spec fn is_member(lots: [RevaluedLot], id: Text) -> Bool {
 // This is in cents.
 spec fn total_share(lots: [RevaluedLot]) -> Int {
   lots.sum(lot => lot.stones.sum(stone => stone.share.units))
+}
+
+// The original shares of what's sent back, plus any net loss on the rest, in cents.
+spec fn owed_for_stones(lots: [RevaluedLot], names: Set<Text>) -> Int {
+  kept = lots.filter(lot => not names.has(lot.name))
+  returned = lots.filter(lot => names.has(lot.name))
+  total_share(returned) + max(total_share(kept) - total_revised_share(kept), 0)
 }
 
 // Every original share is in proportion to the grid's value of the stone as it was described.

@@ -51,6 +51,16 @@ pub fn LabFees.added_to(self, refund: Money, price: Price) -> Money {
   refund + min(@total, price - refund)
 }
 
+// The part of the fees that the price leaves no room for, on top of this refund.
+pub fn LabFees.left_out_of(self, refund: Money, price: Price) -> Money {
+  proved require 0 <= refund <= price
+
+  claim never panics
+  claim result.units == max(refund.units + @total.units - price.units, 0)
+
+  max(@total - (price - refund), 0)
+}
+
 pub spec fn LabFees.are_for(self, failures: Int, deal: Deal) -> Bool {
   @per_stone == deal.lab_fee
     and @failed_stones == failures

@@ -82,11 +82,23 @@ test "the fees never take a refund above the price" {
   expect settled(findings).refund_after_returning(Set.of(["A", "B", "C", "pair"])) == 8000
 }
 
+test "the fees that are left out start one cent beyond the price" {
+  expect settled([("A", heated())], deal: deal_with_fee(5760)).fees_left_out == 0
+  expect settled([("A", heated())], deal: deal_with_fee(5760.01)).fees_left_out == 0.01
+}
+
+test "the fees that a return leaves out are refused if the return is" {
+  expect settled([]).fees_left_out_after_returning(Set.of(["A"])) fails :not_returnable("A")
+}
+
 test "the largest fee is settled for one failed stone, and refused for two" {
   deal = Deal { ..sample_deal(price: most_money), lab_fee: most_money }
   settlement = settled([("A", heated())], deal: deal)
   expect settlement.fees.total == most_money and settlement.refund == most_money
   expect settlement.refund_after_returning(Set.of(["A"])) == most_money
+  expect settlement.fees_left_out == most_money - settlement.revised_total
+  expect settlement.fees_left_out_after_returning(Set.of(["A"]))
+    == settlement.lots[0].stones[0].share
   expect settled([("A", heated()), ("B", weighing(1))], deal: deal) fails :too_large("lab_fee")
 }
 

@@ -19,9 +19,11 @@ pub data Outcome {
   revised_total: Money,
   fees: LabFees,
   refund: Money,
+  fees_left_out: Money,
   returnable: List<ReturnableLot>,
   replacements: List<Replacement>,
   refund_without_replacements: Money,
+  fees_left_out_without_replacements: Money,
 }
 
 data Group { name: Text, stones: List<Stone>, standing: Standing = :single, premium: Percent = 0 }
@@ -47,9 +49,11 @@ pub fn expected_outcome(parcel: Parcel) -> Outcome {
     revised_total: lots.flat_map(lot => lot.stones).sum(stone => stone.revised_share),
     fees,
     refund: min(net_loss(lots) + fees.total, parcel.deal.price),
+    fees_left_out: max(net_loss(lots) + fees.total - parcel.deal.price, 0),
     returnable: lots.filter_map(lot => returnable(parcel, lot)),
     replacements,
     refund_without_replacements: min(net_loss(without) + fees.total, parcel.deal.price),
+    fees_left_out_without_replacements: max(net_loss(without) + fees.total - parcel.deal.price, 0),
   }
 }
 
@@ -262,9 +266,17 @@ fn returnable(parcel: Parcel, lot: RevaluedLot) -> ReturnableLot? {
   ReturnableLot { name: lot.name, stones }
 }
 
-// What's sent back brings its original share, and the rest brings its net loss, if it has one.
-// The fees come on top, as far as the price.
 pub fn Outcome.refund_after_returning(self, names: [Text]) -> Money {
+  min(@owed_after_returning(names), @price)
+}
+
+pub fn Outcome.fees_left_out_after_returning(self, names: [Text]) -> Money {
+  max(@owed_after_returning(names) - @price, 0)
+}
+
+// What's sent back brings its original share, and the rest brings its net loss, if it has one.
+// The fees come on top.
+fn Outcome.owed_after_returning(self, names: [Text]) -> Money {
   var returned: Money = 0, loss: Money = 0
   for lot in @lots {
     for stone in lot.stones {
@@ -276,7 +288,7 @@ pub fn Outcome.refund_after_returning(self, names: [Text]) -> Money {
     }
   }
 
-  min(returned + max(loss, 0) + @fees.total, @price)
+  returned + max(loss, 0) + @fees.total
 }
 
 // Each bit of `choice` says whether one of the returnable lots goes back.
@@ -298,9 +310,11 @@ fn outcome_of(settled: Settlement) -> Outcome {
     revised_total: settled.revised_total,
     fees: settled.fees,
     refund: settled.refund,
+    fees_left_out: settled.fees_left_out,
     returnable: settled.returnable,
     replacements: settled.replacements,
     refund_without_replacements: settled.refund_without_replacements,
+    fees_left_out_without_replacements: settled.fees_left_out_without_replacements,
   }
 }
 
@@ -340,6 +354,8 @@ test "every figure, verdict and return of a parcel with offers matches the model
 
     names = expected.chosen_returns(choice)
     expect settled.refund_after_returning(Set.of(names)) == expected.refund_after_returning(names)
+    expect settled.fees_left_out_after_returning(Set.of(names))
+      == expected.fees_left_out_after_returning(names)
   }
 }
 

@@ -19,7 +19,7 @@ pub fn write(settled: Settlement, returned: Set<Text>) -> Text {
     + "\n"
     + fees_line(settled.fees)
     + line_without_replacements(settled)
-    + "Refund if every stone is kept: {money(settled.refund)}\n"
+    + refund_line("if every stone is kept", settled.refund, settled.fees_left_out)
     + return_line(settled, returned)
 }
 
@@ -36,13 +36,26 @@ fn fees_line(fees: LabFees) -> Text {
 
 fn line_without_replacements(settled: Settlement) -> Text {
   if settled.replacements.is_empty() { return "" }
-  "Refund without the replacements: {money(settled.refund_without_replacements)}\n"
+  refund_line(
+    "without the replacements",
+    settled.refund_without_replacements,
+    settled.fees_left_out_without_replacements,
+  )
 }
 
 fn return_line(settled: Settlement, returned: Set<Text>) -> Text {
   if returned.is_empty() { return "" }
-  refund = settled.refund_after_returning(returned)
-  "Refund on returning {returned.map(name => shown(name)).join(", ")}: {money(refund)}\n"
+  refund_line(
+    "on returning {returned.map(name => shown(name)).join(", ")}",
+    settled.refund_after_returning(returned),
+    settled.fees_left_out_after_returning(returned),
+  )
+}
+
+fn refund_line(condition: Str, refund: Money, fees_left_out: Money) -> Text {
+  line = "Refund {condition}: {money(refund)}"
+  if fees_left_out == 0 { return "{line}\n" }
+  "{line} (stops at the price, leaving out {money(fees_left_out)} of the fees)\n"
 }
 
 fn stone_table(settled: Settlement) -> Text {

@@ -52,16 +52,26 @@ pub fn expected_statement(parcel: Parcel, outcome: Outcome, returned: [Text]) ->
   }
 
   if not parcel.offers.is_empty() {
-    text += "Refund without the replacements: {money(outcome.refund_without_replacements)}\n"
+    text += "Refund without the replacements: {money(outcome.refund_without_replacements)}"
+    text += line_end(outcome.fees_left_out_without_replacements)
   }
 
-  text += "Refund if every stone is kept: {money(outcome.refund)}\n"
+  text += "Refund if every stone is kept: {money(outcome.refund)}" + line_end(outcome.fees_left_out)
   if not returned.is_empty() {
     refund = outcome.refund_after_returning(returned)
-    text += "Refund on returning {returned.join(", ")}: {money(refund)}\n"
+    text += "Refund on returning {returned.join(", ")}: {money(refund)}"
+    text += line_end(outcome.fees_left_out_after_returning(returned))
   }
 
   text
+}
+
+fn line_end(left_out: Money) -> Text {
+  if left_out > 0 {
+    " (stops at the price, leaving out {money(left_out)} of the fees)\n"
+  } else {
+    "\n"
+  }
 }
 
 fn stone_row(parcel: Parcel, stone: RevaluedStone, set_name: Str) -> List<Text> {

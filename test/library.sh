@@ -39,6 +39,10 @@ fn charge_fees() {
   deal = Deal { ..json.decode_strict<Deal>(deal_json), lab_fee: 85 }
   settled = settle(deal, json.decode_strict<Findings>(findings_json))
   Console.print("{settled.fees.failed_stones} failed, {settled.fees.total} of {settled.refund}")
+
+  costly = settle(Deal { ..deal, lab_fee: 6000 }, json.decode_strict<Findings>(findings_json))
+  on_return = costly.fees_left_out_after_returning(Set.of(["S1"]))
+  Console.print("left out {costly.fees_left_out}, or {on_return}")
 }
 
 fn main() {
@@ -74,4 +78,5 @@ S1 N2 declined(would_be_returnable)
 O2 N1 accepted
 the stone offered for "O2" is called "S3", as another stone or a set is
 2 failed, 170.00 of 4172.24
+left out 1002.24, or 4146.37
 END
