@@ -657,3 +657,18 @@ test "each refund leaves out its own part of the fees" with scenarios {
     ]
   })
 }
+
+const twins: List<Name> = ["S1", "S1\u{2800}", "Caf\u{e9}", "Cafe\u{301}"]
+
+test "stones whose ids would look the same are told apart" with scenarios {
+  with_small_deal(0, ids: twins, () => {
+    printed = run_command("deal findings").stdout
+    expect printed.lines()[1..5].map(line => line.trim().cut(' ').0)
+      == ["S1", `"S1\u{2800}"`, "Caf\u{e9}", `"Cafe\u{301}"`]
+    expect printed.ends_with("Refund if every stone is kept: 375.00\n")
+    expect ending(run_command("deal findings --return Cafe\u{301}")).last()
+      == `Refund on returning "Cafe\u{301}": 750.00`
+    expect run_command("deal findings --return Caf\u{e9}")
+      == refusal(1, "\"Caf\u{e9}\" isn't a returnable stone or set")
+  })
+}
