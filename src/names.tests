@@ -44,6 +44,9 @@ const pieces: List<Text> = [
   "\u{200f}",
   "\u{3164}",
   "\u{fffd}",
+  "\u{2800}",
+  "\u{301}",
+  "\u{c1}",
 ]
 
 fn awkward_names() -> List<Name> {
@@ -88,12 +91,13 @@ fn statement_with(names: [Name], partners: Size = 1) -> Text {
   statement.write(settle_with_offers(agreed, findings, offers), Set.of([single, set]))
 }
 
-// A reader sees no invisible character, takes any space for a plain one, and can't count a gap.
+// A reader sees no invisible character, takes any blank for a plain space, and can't count a gap or
+// tell an accented letter from a letter with an accent.
 fn cells_seen(line: Str) -> List<Text> {
   var seen = ""
-  for char in line.chars {
+  for char in unicode.nfc(line).chars {
     if not unicode.is_default_ignorable(char) {
-      seen.push_char(if char.is_space() { ' ' } else { char })
+      seen.push_char(if char.is_space() or char == '\u{2800}' { ' ' } else { char })
     }
   }
 
@@ -205,5 +209,57 @@ test "no letter or digit of any script moves the figures beside it" {
     if not unicode.is_letter(char) and not unicode.is_digit(char) { continue }
     line = "{shown("{char}")}  1.00  2.00"
     expect (code, Page.by_first_letter.lay_out(line).ends_with("  1.00  2.00")) == (code, true)
+  }
+}
+
+// Undoes the quotes and escapes, as a reader would to find what to pass to --return.
+fn read_back(printed: Str) -> Text {
+  visible = without_invisibles(printed)
+  quoted = visible.strip_prefix("\"")?.strip_suffix("\"") else return visible
+  var name = ""
+  for i, part in quoted.split_text(`\u{`).list() {
+    if i == 0 {
+      name.add(part)
+      continue
+    }
+
+    (digits, rest) = part.cut('}')
+    code = digits.parse_digits(16) else panic("an escape is in hexadecimal")
+    name.push_char(Char.of(u32(code)) else panic("an escape is of a character"))
+    name.add(rest else panic("an escape ends with a brace"))
+  }
+
+  name
+}
+
+// Two composed texts never differ just in how they're composed. So if each name is printed as
+// one, and can be read back from it, then no two spellings look the same.
+fn expect_one_spelling(name: Str) {
+  printed = shown(name)
+  expect unicode.nfc(printed) == printed
+  expect read_back(printed) == name
+  expect (name, without_invisibles(printed) == name) == (name, unicode.nfc(name) == name)
+}
+
+test "no character looks like its parts, or like the one that it stands for" {
+  for code in 0x80..0x30000 {
+    name = "{Char.of(u32(code)) else continue}"
+    parts = unicode.nfd(name)
+    if parts == name or parts.trim() != unicode.trim(parts) { continue }
+    expect_one_spelling(name)
+    expect_one_spelling(parts)
+  }
+}
+
+// Latin, Hebrew, Devanagari and Korean letters and marks that compose, split or change places.
+const combining_chars = "eq\u{e9}\u{212b}\u{301}\u{302}\u{323}\u{344}\u{5e9}\u{5b8}\u{5c1}\u{fb2a}"
+  + "\u{928}\u{93c}\u{93f}\u{94d}\u{958}\u{1100}\u{1161}\u{11a8}\u{ac00}"
+
+test "no mix of letters and marks looks like another spelling of itself" (seed: u32) {
+  chars = combining_chars.char_list()
+  var rng = random.new(seed)
+  for _ in 0..100 {
+    parts = List.filled_by(rng.between(1, 6), _ => "{chars[rng.below(chars.size)]}")
+    expect_one_spelling(parts.join(""))
   }
 }
