@@ -53,7 +53,9 @@
 - The statement indents each row that starts with a name. It quotes a name that has a comma, a colon,
   a quote, a backslash, a stray space or an invisible character, and spells the last two out where
   needed, as in `"S1\u{200f}"`. `--return` takes the name itself. Letters that only look alike, such
-  as a Latin and a Cyrillic O, are printed as they are.
+  as a Latin and a Cyrillic O, are printed as they are. The blank Braille pattern counts as invisible.
+- A name that isn't in Unicode's composed form (NFC) is quoted too, and the characters that composing
+  would change are spelled out, but not the letter that bears the accents: `"Cafe\u{301}"`, `"\u{212b}"`.
 - A name with right-to-left letters or digits is printed between invisible marks, outside any quotes:
   U+200E U+2068 before it, and U+2069 U+200E after. The line then runs from left to right, and the name
   in the direction of its own first letter. Persian digits alone move nothing, and get no marks.

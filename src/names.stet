@@ -1,5 +1,5 @@
 // Writes the parties' names for their stones, sets and treatments so that they can't mislead.
-import unicode { is_default_ignorable, is_printable }
+import unicode { graphemes, is_default_ignorable, is_printable, nfc }
 import ./direction { isolated }
 
 // Returns an ordinary name as it is. Any other is quoted, with what a reader couldn't see spelled
@@ -13,10 +13,11 @@ pub fn shown(name: Str) -> Text {
 }
 
 fn spelled_out(name: Str) -> Text {
+  uncomposed = uncomposed_places(name)
   var spelled = ""
-  for char in name.chars {
+  for at, char in name.char_list() {
     is_column_gap = char == ' ' and spelled.ends_with(" ")
-    if is_column_gap or not is_printable(char) or is_default_ignorable(char) {
+    if is_column_gap or is_invisible(char) or uncomposed.has(at) {
       spelled.add("\\u\{{Int(char).hex(1)}}")
     } else {
       if char is '"' | '\\' { spelled.push('\\') }
@@ -25,4 +26,41 @@ fn spelled_out(name: Str) -> Text {
   }
 
   spelled
+}
+
+const blank_braille_pattern: Char = '\u{2800}'
+
+fn is_invisible(char: Char) -> Bool {
+  not is_printable(char) or is_default_ignorable(char) or char == blank_braille_pattern
+}
+
+// The places, counted in characters, at which a name differs from its composed form (NFC).
+fn uncomposed_places(name: Str) -> Set<Int> {
+  var places = Set<Int>(), offset = 0
+  if is_composed(name) { return places }
+
+  for grapheme in graphemes(name) {
+    (written, composed) = (grapheme.char_list(), nfc(grapheme).char_list())
+    start = shared_start(written, composed)
+    end = written.size - shared_start(written.reversed(), composed.reversed())
+    for i in start..end {
+      // The letter that bears the accents stays readable, unless it stands for another.
+      if i > 0 or not is_composed("{written[0]}") { places.add(offset + i) }
+    }
+
+    offset += written.size
+  }
+
+  places
+}
+
+fn is_composed(text: Str) -> Bool { text.is_ascii() or nfc(text) == text }
+
+// How many characters the two have in common before they differ.
+fn shared_start(one: [Char], other: [Char]) -> Int {
+  for i, char in one {
+    if other.get(i) != char { return i }
+  }
+
+  one.size
 }

@@ -21,6 +21,15 @@ test shown {
   `the "Star" \2` => `"the \"Star\" \\2"`
 }
 
+test "only what keeps a name from being composed is spelled out" {
+  expect shown("\u{e9}te\u{301} x\u{301}") == "\"\u{e9}te\\u\{301} x\u{301}\""
+  expect shown("Vie\u{323}\u{302}t") == `"Vie\u{323}\u{302}t"`
+  expect shown("q\u{301}\u{323}") == `"q\u{301}\u{323}"`
+  expect shown("5 \u{212b}") == `"5 \u{212b}"`
+  expect shown("\u{1100}\u{1161}\u{11a8}") == "\"\u{1100}\\u\{1161}\\u\{11a8}\""
+  expect shown("\u{95b}\u{94d}\u{92f}") == "\"\\u\{95b}\u{94d}\u{92f}\""
+}
+
 test "only a name with right-to-left letters or digits gets direction marks, outside any quotes" {
   expect shown("\u{5d0} 1") == "\u{200e}\u{2068}\u{5d0} 1\u{2069}\u{200e}"
   expect shown("\u{663}\u{2069}") == "\u{200e}\u{2068}\"\u{663}\\u\{2069}\"\u{2069}\u{200e}"
@@ -146,7 +155,10 @@ test "a long name is written a few times at most, however many stones there are"
   // An accent that combines with the letter before it takes up bytes but no width.
   tail = each("x", "\u{301}").repeat(1000)
   sizes = ["A", "A{tail}"].map(name => statement_naming(role, name, partners: 100).size)
-  expect tail.size <= sizes[1] - sizes[0] <= 4 * tail.size
+
+  // The first accent would compose with the A, so it's spelled out, and the name is quoted.
+  added = tail.size + if tail.is_ascii() { 0 } else { `"\u{301}"`.size - "\u{301}".size }
+  expect added <= sizes[1] - sizes[0] <= 4 * added
 }
 
 // A Latin letter for each role. The statement's own words have none of them.
