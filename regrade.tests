@@ -1,4 +1,4 @@
-import ./src/samples { sample_deal }
+import ./src/samples { sample_deal, stone }
 import ./src/stones { Finding }
 
 fn settled(findings: [(Text, Finding)], price: Price = 8000) -> Settlement {
@@ -79,4 +79,19 @@ test "only a returnable single or a whole returnable set can go back" {
   expect refund_after(["A", "B"]) fails :not_returnable("B")
   expect refund_after(["Z"]) fails :not_returnable("Z")
   expect refund_after(["L"]) fails :part_of_a_set("L", "pair")
+}
+
+// This runs out of time if pricing one return goes through the whole parcel.
+test "each of 40,000 returns is priced in turn" {
+  var agreed = Deal { price: 4_000_000, weight_tolerance: 0.02, max_loss_percent: 20, grid: Map() }
+  agreed.grid["unheated"] = [Band { from: 0, per_carat: 2000 }]
+  agreed.grid["heated"] = [Band { from: 0, per_carat: 1000 }]
+  agreed.singles = List.filled_by(40_000, i => stone("S{i}", 1))
+  findings: Findings = Map.of(agreed.singles, sold => (sold.id, Finding { treatment: "heated" }))
+
+  settlement = settle(agreed, findings)
+  expect settlement.refund == 2_000_000 and settlement.returnable.size == 40_000
+  for lot in settlement.returnable {
+    expect settlement.refund_after_returning(Set.of([lot.name])) == 2_000_050
+  }
 }
