@@ -74,6 +74,8 @@ pub type Settlement {
   pub readonly replacements: List<Replacement>,
   pub readonly refund_without_replacements: Money,
   pub readonly fees_left_out_without_replacements: Money,
+  // By name, so that pricing a return needn't go through the parcel.
+  returnable_shares: Map<Text, LotShares>,
 }
   claim total_share(@lots) == @price.units
   claim total_revised_share(@lots) == @revised_total.units
@@ -92,8 +94,15 @@ pub type Settlement {
     any lot in @lots { listed.is_all_of(lot) }
   }
 
+  claim are_returnable_shares(@returnable_shares, @lots, @returnable)
+
   // The buyer never gets back more than was paid, and is never asked for more.
   claim 0 <= @refund <= @price
+
+// Callers can only compare a record that has a private field if it says this.
+pub Settlement is Equal
+
+data LotShares { original: Money, revised: Money }
 
 pub fn settle(deal: Deal, findings: Findings) -> Settlement fails Problem {
   // What's valid is settled, unless it's too large to work out, and nothing else is.
@@ -176,6 +185,7 @@ pub fn settle(deal: Deal, findings: Findings) -> Settlement fails Problem {
   loss = net_loss(deal.price, revised_total)
   refund = lab_fees.added_to(loss, deal.price)
   fees_left_out = lab_fees.left_out_of(loss, deal.price)
+  returnable_shares = shares_by_name(revalued, returnable)
   Settlement {
     price: deal.price,
     lots: revalued,
@@ -187,6 +197,7 @@ pub fn settle(deal: Deal, findings: Findings) -> Settlement fails Problem {
     replacements: [],
     refund_without_replacements: refund,
     fees_left_out_without_replacements: fees_left_out,
+    returnable_shares,
   }
 }
 
@@ -279,6 +290,7 @@ pub fn settle_with_offers(deal: Deal, findings: Findings, offers: Offers) -> Set
   revised_total = add_revised_shares(lots)
   loss = net_loss(deal.price, revised_total)
   returnable = returnable_lots(deal, lots)
+  returnable_shares = shares_by_name(lots, returnable)
   Settlement {
     price: deal.price,
     lots,
@@ -290,6 +302,7 @@ pub fn settle_with_offers(deal: Deal, findings: Findings, offers: Offers) -> Set
     replacements: judged,
     refund_without_replacements: found.refund,
     fees_left_out_without_replacements: found.fees_left_out,
+    returnable_shares,
   }
 }
 
@@ -357,27 +370,23 @@ fn Settlement.refund_before_fees(self, names: Set<Text>) -> Money {
   claim if succeeds { result.units == owed_for_stones(@lots, names) }
   claim if succeeds { max(@price - @revised_total, 0) <= result <= @price }
 
-  returnable_names = Set.of(@returnable.map(lot => lot.name))
+  var kept_share: Money = @price, kept_revised_share = @revised_total
+  spec var sent: [Text] = []
   for name in names {
-    if not returnable_names.has(name) { fail @refusal_to_take_back(name) }
+    invariant every each: Text { sent.has(each) == (names.has(each) and not _rest.has(each)) }
+    invariant kept_share.units == total_share(lots_kept(@lots, sent))
+    invariant kept_revised_share.units == total_revised_share(lots_kept(@lots, sent))
+
+    returned = @returnable_shares.get(name) else fail @refusal_to_take_back(name)
+    proof one_more_goes_back(@lots, sent, name, returned)
+    spec sent = sent + [name]
+    proof kept_is_part_of_the_parcel(@lots, sent)
+    kept_share -= returned.original
+    kept_revised_share -= returned.revised
   }
 
-  var kept_share: Money = 0, kept_revised_share: Money = 0
-  for i, lot in @lots {
-    invariant kept_share.units == total_share(@lots[..i].filter(each => not names.has(each.name)))
-    invariant kept_revised_share.units
-      == total_revised_share(@lots[..i].filter(each => not names.has(each.name)))
-    invariant kept_share.units + total_share(@lots[..i].filter(each => names.has(each.name)))
-      == total_share(@lots[..i])
-    invariant 0 <= kept_share.units <= total_share(@lots[..i])
-    invariant 0 <= kept_revised_share.units <= total_revised_share(@lots[..i])
-
-    prove total_revised_share(@lots[..i + 1]) <= total_revised_share(@lots)
-    if names.has(lot.name) { continue }
-    kept_share += lot.stones.sum(stone => stone.share)
-    kept_revised_share += lot.stones.sum(stone => stone.revised_share)
-  }
-
+  proof kept_is_part_of_the_parcel(@lots, sent)
+  proof owed_goes_by_what_is_kept(@lots, sent, names)
   @price - min(kept_share, kept_revised_share)
 }
 
@@ -476,6 +485,57 @@ fn add_revised_shares(lots: [RevaluedLot]) -> Money {
   total
 }
 
+fn shares_by_name(lots: [RevaluedLot], returnable: [ReturnableLot]) -> Map<Text, LotShares> {
+  proved require lots.all_distinct(lot => lot.name)
+  proved require every listed in returnable {
+    any lot in lots { listed.name == lot.name }
+  }
+
+  proved require every lot in lots { lot.has_no_negative_share() }
+  proved require fits(total_share(lots)) and fits(total_revised_share(lots))
+
+  claim never panics
+  claim are_returnable_shares(result, lots, returnable)
+
+  returnable_names = Set.of(returnable.map(lot => lot.name[..]))
+  var shares = Map<Text, LotShares>()
+  shares.reserve(returnable.size)
+  for i, lot in lots {
+    invariant every name: Text {
+      shares.has(name)
+        == (returnable_names.has(name) and any done in lots[..i] { done.name == name })
+    }
+
+    invariant every done in lots[..i] {
+      if shares.get(done.name) is some(listed) { listed.are_of(done) }
+    }
+
+    if not returnable_names.has(lot.name) { continue }
+    shares[lot.name] = LotShares {
+      original: lot.stones.sum(stone => stone.share),
+      revised: lot.stones.sum(stone => stone.revised_share),
+    }
+  }
+
+  shares
+}
+
+spec fn are_returnable_shares(
+  shares: Map<Text, LotShares>,
+  lots: [RevaluedLot],
+  returnable: [ReturnableLot],
+) -> Bool {
+  (every name: Text { shares.has(name) == returnable.any(lot => lot.name == name) })
+    and every lot in lots {
+      if shares.get(lot.name) is some(listed) { listed.are_of(lot) }
+    }
+}
+
+spec fn LotShares.are_of(self, lot: RevaluedLot) -> Bool {
+  @original.units == lot.stones.sum(stone => stone.share.units)
+    and @revised.units == lot.revised_cents()
+}
+
 // Each finding is for a stone of the parcel, and only a set's member is found not to match.
 spec fn are_for_these_stones(findings: Findings, lots: [Lot]) -> Bool {
   every id, finding in findings {
@@ -558,6 +618,36 @@ proof fn lot_as_described_is_left_alone(
   require lot.is_sound(), revalued.is_revaluation_of(lot, deal, findings)
 
   claim if revalued.is_as_described(deal, findings) { is_left_alone(deal, revalued) }
+}
+
+// The lots that the buyer keeps, if these names are sent back.
+spec fn lots_kept(lots: [RevaluedLot], names: [Text]) -> [RevaluedLot] {
+  lots.filter(lot => not names.has(lot.name))
+}
+
+proof fn one_more_goes_back(lots: [RevaluedLot], sent: [Text], name: Text, shares: LotShares) {
+  require lots.all_distinct(lot => lot.name), not sent.has(name)
+  require any lot in lots { lot.name == name and shares.are_of(lot) }
+
+  spec before = lots_kept(lots, sent)
+  spec after = lots_kept(lots, sent + [name])
+  claim total_share(after) == total_share(before) - shares.original.units
+  claim total_revised_share(after) == total_revised_share(before) - shares.revised.units
+}
+
+proof fn kept_is_part_of_the_parcel(lots: [RevaluedLot], sent: [Text]) {
+  require every lot in lots { lot.has_no_negative_share() }
+
+  claim 0 <= total_share(lots_kept(lots, sent)) <= total_share(lots)
+  claim 0 <= total_revised_share(lots_kept(lots, sent)) <= total_revised_share(lots)
+}
+
+proof fn owed_goes_by_what_is_kept(lots: [RevaluedLot], sent: [Text], names: Set<Text>) {
+  require every name: Text { sent.has(name) == names.has(name) }
+
+  spec kept = lots_kept(lots, sent)
+  claim owed_for_stones(lots, names)
+    == total_share(lots) - min(total_share(kept), total_revised_share(kept))
 }
 
 proof fn unchanged_stones_keep_the_total(lots: [RevaluedLot]) {

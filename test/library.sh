@@ -43,6 +43,7 @@ fn charge_fees() {
   costly = settle(Deal { ..deal, lab_fee: 6000 }, json.decode_strict<Findings>(findings_json))
   on_return = costly.fees_left_out_after_returning(Set.of(["S1"]))
   Console.print("left out {costly.fees_left_out}, or {on_return}")
+  Console.print("the same settlement: {costly == settled}")
 }
 
 fn main() {
@@ -79,4 +80,5 @@ O2 N1 accepted
 the stone offered for "O2" is called "S3", as another stone or a set is
 2 failed, 170.00 of 4172.24
 left out 1002.24, or 4146.37
+the same settlement: false
 END
