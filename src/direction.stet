@@ -9,7 +9,8 @@ const closing_marks = "\u{2069}\u{200e}"
 
 // Puts invisible marks around text that needs them. It mustn't have direction marks of its own.
 pub fn isolated(take text: Text) -> Text {
-  if text.chars.any(is_right_to_left) { opening_marks + text + closing_marks } else { text }
+  if text.is_ascii() or not text.chars.any(is_right_to_left) { return text }
+  opening_marks + text + closing_marks
 }
 
 // In bytes, of text in which any number of parts have been isolated.

@@ -14,8 +14,8 @@ pub fn shown(name: Str) -> Text {
 
 fn spelled_out(name: Str) -> Text {
   uncomposed = uncomposed_places(name)
-  var spelled = ""
-  for at, char in name.char_list() {
+  var spelled = "", at = 0
+  for char in name.chars {
     is_column_gap = char == ' ' and spelled.ends_with(" ")
     if is_column_gap or is_invisible(char) or uncomposed.has(at) {
       spelled.add("\\u\{{Int(char).hex(1)}}")
@@ -23,6 +23,8 @@ fn spelled_out(name: Str) -> Text {
       if char is '"' | '\\' { spelled.push('\\') }
       spelled.push_char(char)
     }
+
+    at += 1
   }
 
   spelled

@@ -141,7 +141,10 @@ fn columns(rows: [List<Text>], alignments: [Align]) -> Text {
   text
 }
 
-fn is_very_long(cell: Str) -> Bool { size_without_marks(cell) > longest_ordinary_cell }
+fn is_very_long(cell: Str) -> Bool {
+  cell.size > longest_ordinary_cell and size_without_marks(cell) > longest_ordinary_cell
+}
+
 fn row_label(name: Str) -> Text { "  {shown(name)}" }
 fn grade(stone: Stone) -> Text { "{stone.weight} ct {shown(stone.treatment)}" }
 fn money(amount: Money) -> Text { amount.text().with_commas() }
