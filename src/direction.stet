@@ -26,6 +26,7 @@ fn is_right_to_left(char: Char) -> Bool {
     0x6f0..=0x6f9 => false
     0x606 | 0x607 | 0x609 | 0x60a | 0x60c | 0x60e | 0x60f | 0x66a | 0x6de | 0x6e9 => false
     0x7f6..=0x7f9 | 0xfb29 | 0xfd3e | 0xfd3f | 0xfdfd => false
+    0x1091f | 0x10b39..=0x10b3f | 0x1eef0 | 0x1eef1 => false
     0x590..=0x7fc => category(char) is not :nonspacing_mark
     0x7fd..=0x8ff | 0xfb1d..=0xfdff | 0xfe70..=0xfefe => true
     0x10800..=0x10fff | 0x1e800..=0x1efff => true
