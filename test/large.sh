@@ -67,3 +67,16 @@ Laboratory fees (200000 failed): 1,700,000.00
 Refund without the replacements: 3,950,000.00
 Refund if every stone is kept: 1,700,000.00
 END
+
+# Every single's id has a Hebrew letter and a combining accent, and the fees go beyond the price.
+rename='s/"S\([0-9]\)/"\\u05d0e\\u0301\1/'
+sed "$rename; 1s/{/{\"lab_fee\": 100, /" deal > renamed_deal
+sed "$rename" findings > renamed_findings
+"$PROGRAM" renamed_deal renamed_findings --return suite > out
+tail -n 3 out > refunds
+diff - refunds <<END
+Laboratory fees (200000 failed): 20,000,000.00
+Refund if every stone is kept: 22,250,000.00
+Refund on returning suite: 22,500,000.00 (stops at the price, leaving out 11,000,000.00 of the fees)
+END
+test "$(grep -cF 'e\u{301}' out)" = 200000
