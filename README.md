@@ -26,7 +26,13 @@ rest. The exit code is 1 if the deal, a finding, an offer or a return is refused
 command line can't be read, and 3 if the output was lost. A closed pipe, as with `| head`, ends it
 quietly with 141.
 
-Weights are in carats, with up to three places. Money and percentages have up to two.
+Weights are in carats, with up to three places. Money and percentages have up to two. Each stone's
+revised share is rounded to the cent, and that can move a refund by up to half a cent a stone.
+
+Names may be in any script. A Hebrew or Arabic one is printed between invisible direction marks, so
+that it moves nothing beside it. One that has an invisible character, or isn't in Unicode's composed
+form (NFC), is quoted with the difference spelled out, as in `"Cafe\u{301}"`. `--return` takes the
+name itself, without the marks or the quotes.
 
 | [The deal](sample/deal.json) | |
 |-|-|
@@ -153,8 +159,8 @@ What each refund leaves out is in `fees_left_out`, `fees_left_out_without_replac
 ## What's proved
 
 The proofs start at the `Deal`, findings and offers that `settle` or `settle_with_offers` is given,
-and stop at the `Settlement` that it returns and that settlement's `refund_after_returning`. None of
-the three ever panics, short of running out of memory.
+and stop at the `Settlement` that it returns and that settlement's `refund_after_returning` and
+`fees_left_out_after_returning`. None of the four ever panics, short of running out of memory.
 
 They take for granted what the types require: weights above 0, no negative amount, a greatest loss of
 100% at most, no blank name, bands that rise from 0 carats, and two or more stones in a set. The
@@ -202,6 +208,8 @@ Beyond them, a deal may be refused as too large, but what follows holds for any 
   single or set, and naming a set's member is refused. The buyer gets the original shares of what
   goes back, plus any net loss on the rest, plus the fees, as far as the price.
 - The refund is from 0 to the price. Sending stones back never lowers it, or takes it above the price.
+- The steps that it takes to price an accepted return go by the names in it, and not by the parcel's
+  size. That takes a lookup by name to cost only the name's length.
 
 **With offers.**
 
@@ -227,6 +235,8 @@ Beyond them, a deal may be refused as too large, but what follows holds for any 
 - The number of failed stones is exactly the number whose own findings show one of the three
   failures, and the fees are that many times `lab_fee`. No offer changes either figure.
 - A stone that's untested or as described never costs the seller a fee.
+- For each of the three refunds, the amount left out is exactly what the fees would take it above the
+  price by. Printing that amount is only tested.
 - Two settlements that differ only in the fee have the same shares, verdicts and rights of return.
 
 ## What's only tested
@@ -243,7 +253,9 @@ and src/statement_model.tests) on generated parcels, with and without offers and
 to four treatments, several price jumps, rates of 0, weights in thousandths and percentages in
 hundredths, but only ordinary names.
 Awkward and very long names are tried in each place that the statement prints one (src/names.tests).
-One script settles a parcel of 200,000 stones, also with an offer and a fee for each, and another uses
-the library from a separate project.
+So are right-to-left names, through a simplified model of Unicode's bidirectional rules
+(src/viewer.tests), and every character that has another spelling is tried by itself. One test prices
+each of 40,000 returns in turn. One script settles a parcel of 200,000 stones, also with an offer and
+a fee for each, and another uses the library from a separate project.
 
 NOTES.md has the choices made where the specification is silent.
