@@ -174,6 +174,9 @@ pub fn settle(deal: Deal, findings: Findings) -> Settlement fails Problem {
 
   revised_total = add_revised_shares(revalued)
   returnable = returnable_lots(deal, revalued)
+
+  // Nor does the claim that it has nothing to return need a long search with this.
+  prove if every lot in revalued { not is_returnable(deal, lot) } { returnable.is_empty() }
   prove every at, set in deal.sets {
     every listed in returnable { is_all_or_none(listed, set) }
   } by {
