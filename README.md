@@ -254,7 +254,7 @@ to four treatments, several price jumps, rates of 0, weights in thousandths and 
 hundredths, but only ordinary names.
 Awkward and very long names are tried in each place that the statement prints one (src/names.tests).
 So are right-to-left names, through a simplified model of Unicode's bidirectional rules
-(src/viewer.tests), and every character that has another spelling is tried by itself. One test prices
+(src/viewer.tests), and every letter or mark that has another spelling is tried by itself. One test prices
 each of 40,000 returns in turn. One script settles a parcel of 200,000 stones, also with an offer and
 a fee for each, and another uses the library from a separate project.
 
