@@ -208,8 +208,6 @@ Beyond them, a deal may be refused as too large, but what follows holds for any 
   single or set, and naming a set's member is refused. The buyer gets the original shares of what
   goes back, plus any net loss on the rest, plus the fees, as far as the price.
 - The refund is from 0 to the price. Sending stones back never lowers it, or takes it above the price.
-- The steps that it takes to price an accepted return go by the names in it, and not by the parcel's
-  size. That takes a lookup by name to cost only the name's length.
 
 **With offers.**
 
@@ -244,6 +242,7 @@ Beyond them, a deal may be refused as too large, but what follows holds for any 
 - Who gets the odd cents, and which way half a cent is rounded.
 - Which reason is given for a set that breaks in several ways.
 - That an accepted lot's figures are the same to the last cent whatever is offered for other lots.
+- That the time to price an accepted return goes by what's sent back, and not by the parcel's size.
 - Which problem a refusal names, and its wording.
 - All of the command: reading the files, printing the statement, the exit codes, and that it doesn't
   panic.
@@ -254,8 +253,8 @@ to four treatments, several price jumps, rates of 0, weights in thousandths and 
 hundredths, but only ordinary names.
 Awkward and very long names are tried in each place that the statement prints one (src/names.tests).
 So are right-to-left names, through a simplified model of Unicode's bidirectional rules
-(src/viewer.tests), and every letter or mark that has another spelling is tried by itself. One test prices
-each of 40,000 returns in turn. One script settles a parcel of 200,000 stones, also with an offer and
+(src/viewer.tests), and every letter or mark that has another spelling is tried by itself. Two tests price
+each return of a large parcel in turn. One script settles a parcel of 200,000 stones, also with an offer and
 a fee for each, and another uses the library from a separate project.
 
 NOTES.md has the choices made where the specification is silent.

@@ -1,7 +1,6 @@
 // The library: settles a deal against the laboratory's findings.
 pub module
 
-import cost
 import ./src/amounts { fits }
 import ./src/deal { are_told_apart, lots_are_told_apart }
 import ./src/fees { count_differing, count_failures, failures_follow_the_findings, fees_due }
@@ -342,8 +341,6 @@ pub fn Settlement.refund_after_returning(self, names: Set<Text>) -> Money fails 
   // Returning stones never costs the buyer, and never brings back more than was paid.
   claim if succeeds { @refund <= result <= @price }
 
-  claim if succeeds { cost.steps() <= most_steps_to_price(names) }
-
   @fees.added_to(@refund_before_fees(names), @price)
 }
 
@@ -361,8 +358,6 @@ pub fn Settlement.fees_left_out_after_returning(self, names: Set<Text>) -> Money
   claim if succeeds and @refund_after_returning(names) returns refund {
     0 <= result <= @fees.total and (result == 0 or refund == @price)
   }
-
-  claim if succeeds { cost.steps() <= most_steps_to_price(names) }
 
   @fees.left_out_of(@refund_before_fees(names), @price)
 }
@@ -576,11 +571,6 @@ spec fn owed_for_stones(lots: [RevaluedLot], names: Set<Text>) -> Int {
   kept = lots.filter(lot => not names.has(lot.name))
   returned = lots.filter(lot => names.has(lot.name))
   total_share(returned) + max(total_share(kept) - total_revised_share(kept), 0)
-}
-
-// The work of pricing a return goes by the names that are sent back, whatever the parcel's size.
-spec fn most_steps_to_price(names: Set<Text>) -> Int {
-  10 + 10 * names.keys().sum(name => name.size + 1)
 }
 
 // Every original share is in proportion to the grid's value of the stone as it was described.

@@ -1,4 +1,4 @@
-import ./src/samples { sample_deal, stone }
+import ./src/samples { offer, sample_deal, stone }
 import ./src/stones { Finding }
 
 fn settled(findings: [(Text, Finding)], price: Price = 8000) -> Settlement {
@@ -93,5 +93,29 @@ test "each of 40,000 returns is priced in turn" {
   expect settlement.refund == 2_000_000 and settlement.returnable.size == 40_000
   for lot in settlement.returnable {
     expect settlement.refund_after_returning(Set.of([lot.name])) == 2_000_050
+  }
+}
+
+// This runs out of time if any amount for a return goes through the sets or the offers.
+test "each return is priced in turn beside a huge set and many offers" {
+  var agreed = sample_deal(price: 4_000_000)
+  pair = copy agreed.sets[0]
+  agreed.singles = List.filled_by(20_000, i => stone("S{i}", 1))
+  agreed.sets = List.filled_by(20_000, i => MatchedSet {
+    ..pair,
+    name: "pair {i}",
+    stones: [stone("L{i}", 1), stone("R{i}", 1)],
+  })
+
+  agreed.sets.push(MatchedSet { ..pair, stones: List.filled_by(40_000, i => stone("M{i}", 1)) })
+  heated = agreed.singles + agreed.sets.map(set => set.stones[0])
+  findings: Findings = Map.of(heated, sold => (sold.id, Finding { treatment: "heated" }))
+  offers: Offers = Map.of(agreed.singles, sold => (sold.id, offer("new {sold.id}", 1)))
+
+  settlement = settle_with_offers(agreed, findings, offers)
+  expect settlement.returnable.size == 20_001
+  for lot in settlement.returnable {
+    expect settlement.refund_after_returning(Set.of([lot.name])) > settlement.refund
+    expect settlement.fees_left_out_after_returning(Set.of([lot.name])) == 0
   }
 }
