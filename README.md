@@ -242,7 +242,8 @@ Beyond them, a deal may be refused as too large, but what follows holds for any 
 - Who gets the odd cents, and which way half a cent is rounded.
 - Which reason is given for a set that breaks in several ways.
 - That an accepted lot's figures are the same to the last cent whatever is offered for other lots.
-- That the time to price an accepted return goes by what's sent back, and not by the parcel's size.
+- That the time to price an accepted return goes by what's sent back, and not by the parcel's size,
+  apart from a binary search for each name.
 - Which problem a refusal names, and its wording.
 - All of the command: reading the files, printing the statement, the exit codes, and that it doesn't
   panic.

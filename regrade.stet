@@ -73,8 +73,9 @@ pub type Settlement {
   pub readonly replacements: List<Replacement>,
   pub readonly refund_without_replacements: Money,
   pub readonly fees_left_out_without_replacements: Money,
-  // By name, so that pricing a return needn't go through the parcel.
-  returnable_shares: Map<Text, LotShares>,
+  // Sorted by name, so that pricing a return needn't go through the parcel. With a Map here,
+  // callers couldn't use a Settlement as a key.
+  returnable_shares: List<LotShares>,
 }
   claim total_share(@lots) == @price.units
   claim total_revised_share(@lots) == @revised_total.units
@@ -101,7 +102,7 @@ pub type Settlement {
 // Callers can only compare a record that has a private field if it says this.
 pub Settlement is Equal
 
-data LotShares { original: Money, revised: Money }
+data LotShares { name: Text, original: Money, revised: Money }
 
 pub fn settle(deal: Deal, findings: Findings) -> Settlement fails Problem {
   // What's valid is settled, unless it's too large to work out, and nothing else is.
@@ -170,6 +171,8 @@ pub fn settle(deal: Deal, findings: Findings) -> Settlement fails Problem {
 
   // Without this, the claim that such a parcel has no refund takes a long search.
   proof unchanged_stones_keep_the_total(revalued)
+
+  proof no_lot_is_named_as_a_member(deal, findings, revalued)
 
   revised_total = add_revised_shares(revalued)
   returnable = returnable_lots(deal, revalued)
@@ -375,8 +378,10 @@ fn Settlement.refund_before_fees(self, names: Set<Text>) -> Money {
     invariant kept_share.units == total_share(lots_kept(@lots, sent))
     invariant kept_revised_share.units == total_revised_share(lots_kept(@lots, sent))
 
-    returned = @returnable_shares.get(name) else fail @refusal_to_take_back(name)
-    proof one_more_goes_back(@lots, sent, name, returned)
+    prove @returnable_shares.any(one => one.name == name)
+      == @returnable.any(lot => lot.name == name)
+    returned = look_up(@returnable_shares, name) else fail @refusal_to_take_back(name)
+    proof one_more_goes_back(@lots, sent, returned)
     spec sent = sent + [name]
     proof kept_is_part_of_the_parcel(@lots, sent)
     kept_share -= returned.original
@@ -483,7 +488,7 @@ fn add_revised_shares(lots: [RevaluedLot]) -> Money {
   total
 }
 
-fn shares_by_name(lots: [RevaluedLot], returnable: [ReturnableLot]) -> Map<Text, LotShares> {
+fn shares_by_name(lots: [RevaluedLot], returnable: [ReturnableLot]) -> List<LotShares> {
   proved require lots.all_distinct(lot => lot.name)
   proved require every listed in returnable {
     any lot in lots { listed.name == lot.name }
@@ -496,41 +501,63 @@ fn shares_by_name(lots: [RevaluedLot], returnable: [ReturnableLot]) -> Map<Text,
   claim are_returnable_shares(result, lots, returnable)
 
   returnable_names = Set.of(returnable.map(lot => lot.name[..]))
-  var shares = Map<Text, LotShares>()
-  shares.reserve(returnable.size)
+  var shares = List<LotShares>()
   for i, lot in lots {
-    invariant every name: Text {
-      shares.has(name)
-        == (returnable_names.has(name) and any done in lots[..i] { done.name == name })
+    invariant every one in shares {
+      returnable_names.has(one.name) and any done in lots[..i] { one.are_of(done) }
     }
 
     invariant every done in lots[..i] {
-      if shares.get(done.name) is some(listed) { listed.are_of(done) }
+      if returnable_names.has(done.name) {
+        any one in shares { one.name == done.name }
+      }
     }
 
     if not returnable_names.has(lot.name) { continue }
-    shares[lot.name] = LotShares {
+    shares.push(LotShares {
+      name: lot.name,
       original: lot.stones.sum(stone => stone.share),
       revised: lot.stones.sum(stone => stone.revised_share),
-    }
+    })
   }
 
+  shares.sort_by(each => each.name[..])
   shares
 }
 
+fn look_up(shares: [LotShares], name: Str) -> read LotShares? {
+  proved require are_in_order(shares)
+
+  claim (result is not none) == shares.any(one => one.name == name)
+  claim if result is some(one) { one.name == name and shares.has(one) }
+
+  found = try shares.get(shares.partition_point(each => each.name < name))
+  if found.name == name { found } else { none }
+}
+
 spec fn are_returnable_shares(
-  shares: Map<Text, LotShares>,
+  shares: [LotShares],
   lots: [RevaluedLot],
   returnable: [ReturnableLot],
 ) -> Bool {
-  (every name: Text { shares.has(name) == returnable.any(lot => lot.name == name) })
-    and every lot in lots {
-      if shares.get(lot.name) is some(listed) { listed.are_of(lot) }
+  are_in_order(shares)
+    and (every name: Text {
+      shares.any(one => one.name == name) == returnable.any(lot => lot.name == name)
+    })
+    and every one in shares {
+      any lot in lots { one.are_of(lot) }
     }
 }
 
+spec fn are_in_order(shares: [LotShares]) -> Bool {
+  every i in 0..shares.size {
+    every j in i..shares.size { shares[i].name <= shares[j].name }
+  }
+}
+
 spec fn LotShares.are_of(self, lot: RevaluedLot) -> Bool {
-  @original.units == lot.stones.sum(stone => stone.share.units)
+  @name == lot.name
+    and @original.units == lot.stones.sum(stone => stone.share.units)
     and @revised.units == lot.revised_cents()
 }
 
@@ -618,12 +645,12 @@ spec fn lots_kept(lots: [RevaluedLot], names: [Text]) -> [RevaluedLot] {
   lots.filter(lot => not names.has(lot.name))
 }
 
-proof fn one_more_goes_back(lots: [RevaluedLot], sent: [Text], name: Text, shares: LotShares) {
-  require lots.all_distinct(lot => lot.name), not sent.has(name)
-  require any lot in lots { lot.name == name and shares.are_of(lot) }
+proof fn one_more_goes_back(lots: [RevaluedLot], sent: [Text], shares: LotShares) {
+  require lots.all_distinct(lot => lot.name), not sent.has(shares.name)
+  require any lot in lots { shares.are_of(lot) }
 
   spec before = lots_kept(lots, sent)
-  spec after = lots_kept(lots, sent + [name])
+  spec after = lots_kept(lots, sent + [shares.name])
   claim total_share(after) == total_share(before) - shares.original.units
   claim total_revised_share(after) == total_revised_share(before) - shares.revised.units
 }
@@ -674,6 +701,12 @@ proof fn no_set_is_split(
   if revalued.find_where(lot => listed.is_all_of(lot)) is some(at) {
     prove listed.stones.map(stone => stone.id) == lots[at].stones.map(stone => stone.id)
   }
+}
+
+proof fn no_lot_is_named_as_a_member(deal: Deal, findings: Findings, revalued: [RevaluedLot]) {
+  require are_told_apart(deal.lots()), are_revaluations(revalued, deal.lots(), deal, findings)
+
+  claim every lot in revalued { not is_member(revalued, lot.name) }
 }
 
 proof fn same_lots_either_way(

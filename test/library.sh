@@ -44,6 +44,7 @@ fn charge_fees() {
   on_return = costly.fees_left_out_after_returning(Set.of(["S1"]))
   Console.print("left out {costly.fees_left_out}, or {on_return}")
   Console.print("the same settlement: {costly == settled}")
+  Console.print("{Set.of([costly, settled, costly]).size} settlements")
 }
 
 fn main() {
@@ -81,4 +82,5 @@ the stone offered for "O2" is called "S3", as another stone or a set is
 2 failed, 170.00 of 4172.24
 left out 1002.24, or 4146.37
 the same settlement: false
+2 settlements
 END
