@@ -1,9 +1,5 @@
-import ./src/samples { offer, sample_deal, stone }
+import ./src/samples { flat_rate_deal, heated, offer, sample_deal, settled, stone }
 import ./src/stones { Finding }
-
-fn settled(findings: [(Text, Finding)], price: Price = 8000) -> Settlement {
-  settle(sample_deal(price), Map.of_pairs(findings))
-}
 
 test "nothing is refunded for stones that are untested or within the tolerance" {
   expect settled([]).refund == 0
@@ -11,16 +7,12 @@ test "nothing is refunded for stones that are untested or within the tolerance" 
 }
 
 test "the refund adds up the losses of singles and sets" {
-  settlement =
-    settled([("A", Finding { treatment: "heated" }), ("L", Finding { matches_set: false })])
+  settlement = settled([("A", heated()), ("L", Finding { matches_set: false })])
   expect settlement.refund == 2240 + 160 + 160
 }
 
 test "a gain offsets a loss" {
-  expect settled([
-    ("A", Finding { treatment: "heated" }),
-    ("B", Finding { treatment: "unheated" }),
-  ]).refund == 2240 - 480
+  expect settled([("A", heated()), ("B", Finding { treatment: "unheated" })]).refund == 2240 - 480
 }
 
 test "a parcel that's better than described costs no more" {
@@ -30,8 +22,8 @@ test "a parcel that's better than described costs no more" {
 
 test "a parcel of fakes is refunded in full" {
   ids: List<Text> = ["A", "B", "C", "L", "R"]
-  expect settled(ids.map(id => (id, Finding { treatment: "synthetic" })), price: 1234.57).refund
-    == 1234.57
+  findings = ids.map(id => (id, Finding { treatment: "synthetic" }))
+  expect settled(findings, deal: sample_deal(price: 1234.57)).refund == 1234.57
 }
 
 test "a finding that fits no stone is refused" {
@@ -41,23 +33,21 @@ test "a finding that fits no stone is refused" {
 }
 
 test "the largest price is settled if no stone gains" {
-  settlement =
-    settled([("A", Finding { treatment: "synthetic" })], price: 92_233_720_368_547_758.07)
+  agreed = sample_deal(price: 92_233_720_368_547_758.07)
+  settlement = settled([("A", Finding { treatment: "synthetic" })], deal: agreed)
   expect settlement.refund == 36_893_488_147_419_103.23
   expect settlement.refund_after_returning(Set.of(["A"])) == settlement.refund
 }
 
 test "a revised total beyond what Money holds is refused" {
-  expect settled(
-    [("A", Finding { weight: 3 })],
-    price: 90_000_000_000_000_000,
-  ) fails :total_too_large
+  agreed = sample_deal(price: 90_000_000_000_000_000)
+  expect settled([("A", Finding { weight: 3 })], deal: agreed) fails :total_too_large
 }
 
 // A loses 2,240 and the pair 320, so both are returnable. B gains 480.
 fn refund_after(returned: [Text]) -> Money {
   settlement = settled([
-    ("A", Finding { treatment: "heated" }),
+    ("A", heated()),
     ("B", Finding { treatment: "unheated" }),
     ("L", Finding { matches_set: false }),
   ])
@@ -83,11 +73,8 @@ test "only a returnable single or a whole returnable set can go back" {
 
 // This runs out of time if pricing one return goes through the whole parcel.
 test "each of 40,000 returns is priced in turn" {
-  var agreed = Deal { price: 4_000_000, weight_tolerance: 0.02, max_loss_percent: 20, grid: Map() }
-  agreed.grid["unheated"] = [Band { from: 0, per_carat: 2000 }]
-  agreed.grid["heated"] = [Band { from: 0, per_carat: 1000 }]
-  agreed.singles = List.filled_by(40_000, i => stone("S{i}", 1))
-  findings: Findings = Map.of(agreed.singles, sold => (sold.id, Finding { treatment: "heated" }))
+  agreed = flat_rate_deal(List.filled_by(40_000, i => stone("S{i}", 1)), price: 4_000_000)
+  findings: Findings = Map.of(agreed.singles, sold => (sold.id, heated()))
 
   settlement = settle(agreed, findings)
   expect settlement.refund == 2_000_000 and settlement.returnable.size == 40_000
@@ -108,8 +95,8 @@ test "each return is priced in turn beside a huge set and many offers" {
   })
 
   agreed.sets.push(MatchedSet { ..pair, stones: List.filled_by(40_000, i => stone("M{i}", 1)) })
-  heated = agreed.singles + agreed.sets.map(set => set.stones[0])
-  findings: Findings = Map.of(heated, sold => (sold.id, Finding { treatment: "heated" }))
+  failing = agreed.singles + agreed.sets.map(set => set.stones[0])
+  findings: Findings = Map.of(failing, sold => (sold.id, heated()))
   offers: Offers = Map.of(agreed.singles, sold => (sold.id, offer("new {sold.id}", 1)))
 
   settlement = settle_with_offers(agreed, findings, offers)

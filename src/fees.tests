@@ -1,30 +1,19 @@
-import regrade { Settlement, settle_with_offers }
 import ./amounts { Weight }
 import ./draws { drawn_parcels }
 import ./grid { Band }
 import ./replacements { Offer }
-import ./samples { offer, sample_deal }
+import ./samples { heated, offer, sample_deal, settled }
 import ./stones { Finding }
 
 const most_money: Price = 92_233_720_368_547_758.07
 
-// The shares are 3,200 for A, 720 for B, 2,160 for C, and 960 each for the pair L and R.
 fn deal_with_fee(lab_fee: Price = 50) -> Deal { Deal { ..sample_deal(), lab_fee } }
-
-fn settled(
-  findings: [(Text, Finding)],
-  offers: [(Text, Offer)] = [],
-  deal: Deal = deal_with_fee(),
-) -> Settlement {
-  settle_with_offers(deal, Map.of_pairs(findings), Map.of_pairs(offers))
-}
 
 fn failures(id: Text, finding: Finding, deal: Deal = deal_with_fee()) -> Int {
   settled([(id, finding)], deal: deal).fees.failed_stones
 }
 
 fn weighing(weight: Weight) -> Finding { Finding { weight } }
-fn heated() -> Finding { Finding { treatment: "heated" } }
 
 test "a stone fails once if it's lighter, worse treated or rejected" {
   expect failures("A", weighing(1.979)) == 1
@@ -34,7 +23,8 @@ test "a stone fails once if it's lighter, worse treated or rejected" {
 }
 
 test "a stone that's untested, as described or better doesn't fail" {
-  expect settled([]).fees == LabFees { per_stone: 50, failed_stones: 0, total: 0 }
+  expect settled([], deal: deal_with_fee()).fees
+    == LabFees { per_stone: 50, failed_stones: 0, total: 0 }
   expect failures("A", Finding {}) == 0
   expect failures("A", weighing(1.98)) == 0
   expect failures("A", weighing(3)) == 0
@@ -42,7 +32,7 @@ test "a stone that's untested, as described or better doesn't fail" {
 }
 
 test "a member that breaks its set by being heavier doesn't fail, and nor does its partner" {
-  settlement = settled([("L", weighing(1.1)), ("R", Finding {})])
+  settlement = settled([("L", weighing(1.1)), ("R", Finding {})], deal: deal_with_fee())
   expect settlement.lots[3].standing == :broken(:too_far_apart)
   expect settlement.fees.failed_stones == 0
 }
@@ -56,17 +46,19 @@ test "treatments are compared at the weight that counts" {
 }
 
 test "a lighter stone fails even if it's worth more, and its gain doesn't eat up the fee" {
-  settlement = settled([("B", Finding { weight: 1.4, treatment: "unheated" })])
+  lighter = Finding { weight: 1.4, treatment: "unheated" }
+  settlement = settled([("B", lighter)], deal: deal_with_fee())
   expect settlement.revised_total > settlement.price and settlement.refund == 50
 }
 
 test "a failed stone counts when it's replaced or sent back, and an offered one never does" {
-  settlement = settled([("A", heated()), ("C", weighing(3))], [("C", offer("N", 4.05, "heated"))])
+  findings: List<(Text, Finding)> = [("A", heated()), ("C", weighing(3))]
+  settlement = settled(findings, [("C", offer("N", 4.05, "heated"))], deal_with_fee())
   expect settlement.fees == LabFees { per_stone: 50, failed_stones: 2, total: 100 }
   expect settlement.refund_without_replacements == 2240 + 720 + 100
   expect settlement.refund == 2240 + 216 + 100
   expect settlement.refund_after_returning(Set.of(["A"])) == 3200 + 216 + 100
-  expect settled([], [("A", offer("N", 1, "synthetic"))]).refund == 0
+  expect settled([], [("A", offer("N", 1, "synthetic"))], deal_with_fee()).refund == 0
 }
 
 test "the fees never take a refund above the price" {
@@ -79,7 +71,8 @@ test "the fees never take a refund above the price" {
     ("C", weighing(3)),
     ("L", heated()),
   ]
-  expect settled(findings).refund_after_returning(Set.of(["A", "B", "C", "pair"])) == 8000
+  settlement = settled(findings, deal: deal_with_fee())
+  expect settlement.refund_after_returning(Set.of(["A", "B", "C", "pair"])) == 8000
 }
 
 test "the fees that are left out start one cent beyond the price" {
@@ -88,7 +81,8 @@ test "the fees that are left out start one cent beyond the price" {
 }
 
 test "the fees that a return leaves out are refused if the return is" {
-  expect settled([]).fees_left_out_after_returning(Set.of(["A"])) fails :not_returnable("A")
+  settlement = settled([], deal: deal_with_fee())
+  expect settlement.fees_left_out_after_returning(Set.of(["A"])) fails :not_returnable("A")
 }
 
 test "the largest fee is settled for one failed stone, and refused for two" {
@@ -109,8 +103,8 @@ test "offered stones don't count toward the limit on the fees" {
 
 test "the fee changes no share, no verdict and no right of return" (seed: u32) {
   for parcel in drawn_parcels(seed, 10, with_offers: true) {
-    charged = settle_with_offers(parcel.deal, parcel.findings, parcel.offers)
-    free = settle_with_offers(Deal { ..parcel.deal, lab_fee: 0 }, parcel.findings, parcel.offers)
+    charged = parcel.settled()
+    free = parcel.with_fee(0).settled()
     expect (charged.lots, charged.replacements, charged.returnable)
       == (free.lots, free.replacements, free.returnable)
   }

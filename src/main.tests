@@ -1,9 +1,9 @@
 // These tests run the real main on a simulated machine.
-import regrade { Band, Finding, Name, Offer, Price }
+import regrade { Name, Offer, Price }
 import server/scenarios { CommandResult, run_command, write_file }
 import ./draws { drawn_parcels }
 import ./model { expected_outcome }
-import ./samples { offer, stone }
+import ./samples { flat_rate_deal, heated, offer, stone }
 import ./statement_model { expected_statement }
 import ./viewer { Page }
 
@@ -595,18 +595,8 @@ test "Arabic digits and letters, and a Hebrew id, leave an exchange in order" wi
 
 // Each stone is sold as 1.00 ct unheated. The last is found heated, and so is worth half.
 fn with_small_deal(lab_fee: Price, scene: fn(), ids: [Name] = ["A"]) {
-  var agreed = Deal {
-    price: 3000,
-    weight_tolerance: 0.02,
-    max_loss_percent: 20,
-    grid: Map(),
-    lab_fee,
-  }
-
-  agreed.grid["unheated"] = [Band { from: 0, per_carat: 2000 }]
-  agreed.grid["heated"] = [Band { from: 0, per_carat: 1000 }]
-  agreed.singles = ids.map(id => stone(id, 1))
-  findings: Findings = Map.of(ids.last_items(1), id => (id, Finding { treatment: "heated" }))
+  agreed = Deal { ..flat_rate_deal(ids.map(id => stone(id, 1))), lab_fee }
+  findings: Findings = Map.of(ids.last_items(1), id => (id, heated()))
   scenarios.run(main, autostart: false, () => {
     write_file("deal", json.encode(agreed))
     write_file("findings", json.encode(findings))

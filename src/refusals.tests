@@ -1,11 +1,9 @@
 // Puts one flaw into a parcel that's otherwise accepted, and expects a refusal that names it.
-import regrade { Offer, Settlement, settle, settle_with_offers }
+import regrade { Offer }
 import ./draws { drawn_parcels }
 import ./grid { Band }
 import ./samples { Parcel, offer }
 import ./stones { Finding, Name, Stone }
-
-fn Parcel.settled(self) -> Settlement { settle(@deal, @findings) }
 
 fn Parcel.stones(self) -> List<Stone> { @deal.singles + @deal.sets.flat_map(set => set.stones) }
 
@@ -34,6 +32,12 @@ fn Parcel.with_finding(self, id: Str, finding: Finding) -> Parcel {
   changed.findings[id] = finding
   changed
 }
+
+fn Parcel.with_offers(self, offers: [(Text, Offer)]) -> Parcel {
+  Parcel { ..self, offers: Map.of_pairs(offers) }
+}
+
+fn like(stone: Stone, id: Name) -> Offer { offer(id, stone.weight, stone.treatment) }
 
 test "no stone or set may take the name of any other" (seed: u32) {
   parcel = drawn_parcels(seed, 1)[0]
@@ -85,27 +89,21 @@ test "a finding is refused if it's for a set, or rejects a single" (seed: u32) {
   }
 }
 
-fn Parcel.settled_with(self, offers: [(Text, Offer)]) -> Settlement {
-  settle_with_offers(@deal, @findings, Map.of_pairs(offers))
-}
-
-fn like(stone: Stone, id: Name) -> Offer { offer(id, stone.weight, stone.treatment) }
-
 test "no offered stone may take the name of a stone, a set or another offer" (seed: u32) {
   parcel = drawn_parcels(seed, 1)[0]
   stones = parcel.stones()
   names: List<Name> = stones.map(stone => stone.id) + parcel.deal.sets.map(set => set.name)
   for at, stone in stones {
     for name in names {
-      expect parcel.settled_with([(stone.id, like(stone, name))]) fails :repeated_id(old_id, new_id)
-        and (old_id, new_id) == (stone.id, name)
+      expect parcel.with_offers([(stone.id, like(stone, name))]).settled() fails :repeated_id(
+        old_id, new_id,
+      ) and (old_id, new_id) == (stone.id, name)
     }
 
     for earlier in stones[..at] {
-      expect parcel.settled_with([
-        (earlier.id, like(earlier, "N")),
-        (stone.id, like(stone, "N")),
-      ]) fails :repeated_id(old_id, "N") and old_id == stone.id
+      expect parcel.with_offers([(earlier.id, like(earlier, "N")), (stone.id, like(stone, "N"))])
+          .settled() fails :repeated_id(old_id, "N")
+        and old_id == stone.id
     }
   }
 }
@@ -116,24 +114,24 @@ test "an offer is refused for whatever a finding would be, whatever its verdict"
   // At this rate even 0.001 ct is too large, so it doesn't matter which weight counts.
   parcel.deal.grid["rare"] = [Band { from: 0, per_carat: 10_000_000_000_000 }]
   for stone in parcel.stones() {
-    expect parcel.settled_with([(stone.id, offer("N", 1, "dyed"))]) fails :refused_as_a_finding(
-      :unknown_treatment(id, "dyed")
-    ) and id == stone.id
-    expect parcel.settled_with([(stone.id, offer("N", 1, "rare"))]) fails :refused_as_a_finding(
-      :too_large(id)
-    ) and id == stone.id
+    expect parcel.with_offers([(stone.id, offer("N", 1, "dyed"))])
+        .settled() fails :refused_as_a_finding(:unknown_treatment(id, "dyed"))
+      and id == stone.id
+    expect parcel.with_offers([(stone.id, offer("N", 1, "rare"))])
+        .settled() fails :refused_as_a_finding(:too_large(id))
+      and id == stone.id
   }
 
   for single in parcel.deal.singles {
-    expect parcel.settled_with([
-      (single.id, Offer { ..like(single, "N"), matches_set: false }),
-    ]) fails :refused_as_a_finding(:not_in_a_set(id)) and id == single.id
+    expect parcel.with_offers([(single.id, Offer { ..like(single, "N"), matches_set: false })])
+        .settled() fails :refused_as_a_finding(:not_in_a_set(id))
+      and id == single.id
   }
 
   for key in parcel.deal.sets.map(set => "{set.name}") + ["N", "X9"] {
-    expect parcel.settled_with([(key, like(parcel.stones()[0], "N"))]) fails :refused_as_a_finding(
-      :unknown_stone(id)
-    ) and id == key
+    expect parcel.with_offers([(key, like(parcel.stones()[0], "N"))])
+        .settled() fails :refused_as_a_finding(:unknown_stone(id))
+      and id == key
   }
 }
 
@@ -141,7 +139,8 @@ test "an offer doesn't excuse a bad finding for the stone that it replaces" (see
   parcel = drawn_parcels(seed, 1)[0]
   for stone in parcel.stones() {
     expect parcel.with_finding(stone.id, Finding { treatment: "dyed" })
-        .settled_with([(stone.id, like(stone, "N"))]) fails :unknown_treatment(id, "dyed")
+        .with_offers([(stone.id, like(stone, "N"))])
+        .settled() fails :unknown_treatment(id, "dyed")
       and id == stone.id
   }
 }

@@ -1,17 +1,7 @@
-import regrade { Settlement, settle, settle_with_offers }
-import ./samples { offer, sample_deal }
-
-// The shares are 3,200 for A, 720 for B, 2,160 for C, and 960 each for the pair L and R.
-fn settled(
-  findings: [(Text, Finding)],
-  offers: [(Text, Offer)],
-  deal: Deal = sample_deal(),
-) -> Settlement {
-  settle_with_offers(deal, Map.of_pairs(findings), Map.of_pairs(offers))
-}
+import regrade { Settlement, settle }
+import ./samples { heated, offer, sample_deal, settled }
 
 fn Settlement.verdicts(self) -> List<Verdict> { @replacements.map(each => each.verdict) }
-fn heated() -> Finding { Finding { treatment: "heated" } }
 
 test "a replacement takes the old stone's place, and brings the premium back" {
   settlement = settled([("R", heated())], [("R", offer("N", 0.98))])

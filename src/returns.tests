@@ -1,9 +1,8 @@
-import regrade { settle }
-import ./samples { sample_deal, stone }
+import ./samples { heated, sample_deal, settled, stone }
 import ./stones { Finding }
 
 fn returnable(findings: [(Text, Finding)], deal: Deal = sample_deal()) -> Text {
-  lots = settle(deal, Map.of_pairs(findings)).returnable
+  lots = settled(findings, deal: deal).returnable
   lots.flat_map(lot => lot.stones.map(each => "{each.id} {each.ground.name}")).join(", ")
 }
 
@@ -25,8 +24,7 @@ test "a worse treatment is a ground even if the stone is worth more" {
 
 test "one member's ground sends back its whole set, and nothing else" {
   deal = Deal { ..sample_deal(), max_loss_percent: 20 }
-  expect returnable([("R", Finding { treatment: "heated" })], deal)
-    == "L with_its_set, R worse_treatment"
+  expect returnable([("R", heated())], deal) == "L with_its_set, R worse_treatment"
 }
 
 test "a lost premium counts as lost value" {

@@ -1,23 +1,13 @@
-import regrade { Deal, settle, settle_with_offers }
 import ./draws { drawn_parcels }
 import ./model { expected_outcome }
-import ./samples { sample_deal }
+import ./samples { sample_deal, settled }
 import ./statement_model { expected_statement }
 
-test "the whole statement of a varied parcel is the model's" (seed: u32, choice: u8) {
-  for parcel in drawn_parcels(seed, 10) {
+test "the whole statement is the model's, with and without offers" (seed: u32, choice: u8) {
+  for parcel in drawn_parcels(seed, 10) + drawn_parcels(seed, 10, with_offers: true) {
     outcome = expected_outcome(parcel)
     returned = outcome.chosen_returns(choice)
-    expect write(settle(parcel.deal, parcel.findings), Set.of(returned))
-      == expected_statement(parcel, outcome, returned)
-  }
-}
-
-test "the whole statement of a parcel with offers is the model's" (seed: u32, choice: u8) {
-  for parcel in drawn_parcels(seed, 10, with_offers: true) {
-    outcome = expected_outcome(parcel)
-    returned = outcome.chosen_returns(choice)
-    expect write(settle_with_offers(parcel.deal, parcel.findings, parcel.offers), Set.of(returned))
+    expect write(parcel.settled(), Set.of(returned))
       == expected_statement(parcel, outcome, returned)
   }
 }
@@ -32,8 +22,8 @@ fn refund_figures(printed: Str) -> List<List<Int>> {
 
 test "each refund line accounts for every cent of the fees" (seed: u32, choice: u8) {
   for parcel in drawn_parcels(seed, 10, with_offers: true) {
-    charged = settle_with_offers(parcel.deal, parcel.findings, parcel.offers)
-    free = settle_with_offers(Deal { ..parcel.deal, lab_fee: 0 }, parcel.findings, parcel.offers)
+    charged = parcel.settled()
+    free = parcel.with_fee(0).settled()
     returned = Set.of(expected_outcome(parcel).chosen_returns(choice))
     without_fees = refund_figures(write(free, returned))
     for i, figures in refund_figures(write(charged, returned)) {
@@ -55,7 +45,7 @@ test "columns line up by what's seen, and don't make room for a very long cell" 
 test "a set's very long name is written beside its first member only" {
   var agreed = copy sample_deal()
   agreed.sets[0].name = "x".repeat(201)
-  lines = write(settle(agreed, Map()), Set()).lines()
+  lines = write(settled([], deal: agreed), Set()).lines()
   expect lines[4].starts_with("  L    {agreed.sets[0].name}  1.000 ct")
   expect lines[5].starts_with("  R    \"    1.000 ct")
 }
