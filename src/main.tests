@@ -13,14 +13,29 @@ const sample_statement: [u8] = embed "../sample/statement.txt"
 const offers_json: [u8] = embed "../sample/offers.json"
 const sample_exchange: [u8] = embed "../sample/exchange.txt"
 
-fn with_sample(scene: fn()) {
+// Runs a scene on a machine that has the files `deal` and `findings`.
+fn with_files(deal: [u8], findings: [u8], scene: fn()) {
   scenarios.run(main, autostart: false, () => {
-    write_file("deal", deal_json)
-    write_file("findings", findings_json)
+    write_file("deal", deal)
+    write_file("findings", findings)
     scene()
   })
 }
 
+fn with_sample(scene: fn()) { with_files(deal_json, findings_json, scene) }
+
+fn with_lab_fee(fee: Str, scene: fn()) {
+  with_files(deal_json.replace(`"grid"`, "\"lab_fee\": {fee}, \"grid\""), findings_json, scene)
+}
+
+// Each stone is sold as 1.00 ct unheated. The last is found heated, and so is worth half.
+fn with_small_deal(lab_fee: Price, scene: fn(), ids: [Name] = ["A"]) {
+  agreed = Deal { ..flat_rate_deal(ids.map(id => stone(id, 1))), lab_fee }
+  findings: Findings = Map.of(ids.last_items(1), id => (id, heated()))
+  with_files(json.encode(agreed), json.encode(findings), scene)
+}
+
+// Each of these writes one file anew, and it stays that way for the rest of the scene.
 fn run_with_deal_changed(from: Str, to: Str) -> CommandResult {
   write_file("deal", deal_json.replace(from, to))
   run_command("deal findings")
@@ -31,8 +46,29 @@ fn run_with_findings(findings: Str) -> CommandResult {
   run_command("deal findings")
 }
 
+fn run_with_offers_json(offers: [u8], options: Str = "") -> CommandResult {
+  write_file("offers", offers)
+  run_command("deal findings --replacements offers {options}")
+}
+
+fn run_with_offers(offers: [(Text, Offer)], options: Str = "") -> CommandResult {
+  run_with_offers_json(json.encode(Map.of_pairs(offers)), options)
+}
+
 fn refusal(exit_code: u8, message: Str) -> CommandResult {
   CommandResult { exit_code, stderr: "regrade: {message}\n" }
+}
+
+// For finding a row of a table: the lines, without the padding that lines up the columns.
+fn rows(run: CommandResult) -> List<Text> { run.stdout.lines().map(without_padding) }
+
+fn without_padding(line: Str) -> Text { line.words().list().join(" ") }
+
+// For checking the figures: the exact lines of the last paragraph, or of the last few.
+fn ending(run: CommandResult, paragraphs: Size = 1) -> List<Text> {
+  printed = run.stdout.strip_suffix("\n") else panic("a statement ends with a line break")
+  last = printed.split_text("\n\n").list().last_items(paragraphs).join("\n\n")
+  last.split('\n').map(line => copy line)
 }
 
 test "the sample's statement" with scenarios {
@@ -46,9 +82,7 @@ test "the command prints the model's statement for a varied parcel" (seed: u32, 
   parcel = drawn_parcels(seed, 1)[0]
   outcome = expected_outcome(parcel)
   returned = outcome.chosen_returns(choice)
-  scenarios.run(main, autostart: false, () => {
-    write_file("deal", json.encode(parcel.deal))
-    write_file("findings", json.encode(parcel.findings))
+  with_files(json.encode(parcel.deal), json.encode(parcel.findings), () => {
     expect run_command("deal findings" + returned.map(name => " --return '{name}'").join(""))
       == CommandResult { stdout: expected_statement(parcel, outcome, returned) }
   })
@@ -56,29 +90,23 @@ test "the command prints the model's statement for a varied parcel" (seed: u32, 
 
 // The price is the grid's total, so each figure can be checked by hand.
 test "a statement with a mixed set, a fake, a gain and a weight in thousandths" with scenarios {
-  with_sample(() => {
-    write_file(
-      "deal",
-      """
-        \{"price": 1852.50, "weight_tolerance": 0.005, "max_loss_percent": 12.5,
-         "grid": \{"none": [\{"from": 0, "per_carat": 400}], "oil": [\{"from": 0, "per_carat": 100}],
-                  "glass": [\{"from": 0, "per_carat": 0}]},
-         "singles": [\{"id": "fake", "weight": 1, "treatment": "none"},
-                     \{"id": "edge", "weight": 1, "treatment": "none"},
-                     \{"id": "gain", "weight": 0.4, "treatment": "oil"}],
-         "sets": [\{"name": "duo", "premium_percent": 1.25,
-                   "terms": \{"max_spread": 1, "min_weight": 2, "same_treatment": false},
-                   "stones": [\{"id": "D1", "weight": 2, "treatment": "none"},
-                              \{"id": "D2", "weight": 2, "treatment": "oil"}]}]}
-        """,
-    )
-    write_file(
-      "findings",
-      """
-        \{"fake": \{"treatment": "glass"}, "edge": \{"weight": 0.875}, "gain": \{"treatment": "none"},
-         "D1": \{"weight": 1.995}, "D2": \{"weight": 1.994}}
-        """,
-    )
+  deal = """
+    \{"price": 1852.50, "weight_tolerance": 0.005, "max_loss_percent": 12.5,
+     "grid": \{"none": [\{"from": 0, "per_carat": 400}], "oil": [\{"from": 0, "per_carat": 100}],
+              "glass": [\{"from": 0, "per_carat": 0}]},
+     "singles": [\{"id": "fake", "weight": 1, "treatment": "none"},
+                 \{"id": "edge", "weight": 1, "treatment": "none"},
+                 \{"id": "gain", "weight": 0.4, "treatment": "oil"}],
+     "sets": [\{"name": "duo", "premium_percent": 1.25,
+               "terms": \{"max_spread": 1, "min_weight": 2, "same_treatment": false},
+               "stones": [\{"id": "D1", "weight": 2, "treatment": "none"},
+                          \{"id": "D2", "weight": 2, "treatment": "oil"}]}]}
+    """
+  findings = """
+    \{"fake": \{"treatment": "glass"}, "edge": \{"weight": 0.875}, "gain": \{"treatment": "none"},
+     "D1": \{"weight": 1.995}, "D2": \{"weight": 1.994}}
+    """
+  with_files(deal, findings, () => {
     expect run_command("deal findings --return fake") == CommandResult {
       stdout: """
         Stone   Set  Described      Counted            Share   Revised
@@ -115,8 +143,8 @@ test "the statement says which member the laboratory rejected" with scenarios {
 
 test "with no findings, nothing is owed" with scenarios {
   with_sample(() => {
-    expect run_with_findings(`{}`).stdout
-      .ends_with("\nReturnable: none\n\nRefund if every stone is kept: 0.00\n")
+    expect ending(run_with_findings(`{}`), paragraphs: 2)
+      == ["Returnable: none", "", "Refund if every stone is kept: 0.00"]
   })
 }
 
@@ -257,24 +285,6 @@ test "one very long id doesn't make a huge statement" with scenarios {
   })
 }
 
-fn run_with_offers_json(offers: [u8], options: Str = "") -> CommandResult {
-  write_file("offers", offers)
-  run_command("deal findings --replacements offers {options}")
-}
-
-fn run_with_offers(offers: [(Text, Offer)], options: Str = "") -> CommandResult {
-  run_with_offers_json(json.encode(Map.of_pairs(offers)), options)
-}
-
-// The lines that were printed, without the padding that lines up the columns.
-fn rows(run: CommandResult) -> List<Text> {
-  run.stdout.lines().map(line => line.words().list().join(" "))
-}
-
-fn refund_lines(without: Str, refund: Str) -> Text {
-  "\n\nRefund without the replacements: {without}\nRefund if every stone is kept: {refund}\n"
-}
-
 test "the sample's exchange" with scenarios {
   with_sample(() => {
     expect run_with_offers_json(offers_json)
@@ -296,9 +306,13 @@ test "one member is exchanged alone, and its set's premium comes back" with scen
     expect rows(run).has("O2 ovals 1.240 ct unheated replaced by N1 2,287.51 2,287.51")
     expect rows(run).has("ovals keeps its premium")
     expect rows(run).has("O2 N1 1.230 ct unheated accepted")
-    expect run.stdout.ends_with(
-      "Returnable:\n  S1  lost more of its value than agreed" + refund_lines("4,002.24", "2,484.45")
-    )
+    expect ending(run, paragraphs: 2) == [
+      "Returnable:",
+      "  S1  lost more of its value than agreed",
+      "",
+      "Refund without the replacements: 4,002.24",
+      "Refund if every stone is kept: 2,484.45",
+    ]
     expect run_with_offers(offers, "--return S1").stdout
       == run.stdout + "Refund on returning S1: 5,644.46\n"
     expect run_with_offers(offers, "--return ovals")
@@ -313,7 +327,8 @@ test "a bigger stone counts for no more than was paid" with scenarios {
     run = run_with_offers([("S1", offer("N2", 2.50))])
     expect rows(run).has("S1 2.030 ct unheated replaced by N2 5,644.46 5,644.46")
     expect rows(run).has("O1 goes back with its set")
-    expect run.stdout.ends_with(refund_lines("4,002.24", "1,501.91"))
+    expect ending(run)
+      == ["Refund without the replacements: 4,002.24", "Refund if every stone is kept: 1,501.91"]
   })
 }
 
@@ -322,7 +337,12 @@ test "two lesser stones are accepted and revalued" with scenarios {
     run = run_with_offers([("S1", offer("N2", 2.00)), ("O2", offer("N1", 1.20))])
     expect rows(run).has("S1 2.030 ct unheated replaced by N2 5,644.46 5,561.04")
     expect rows(run).has("O2 ovals 1.240 ct unheated replaced by N1 2,287.51 2,213.72")
-    expect run.stdout.ends_with("Returnable: none" + refund_lines("4,002.24", "141.33"))
+    expect ending(run, paragraphs: 2) == [
+      "Returnable: none",
+      "",
+      "Refund without the replacements: 4,002.24",
+      "Refund if every stone is kept: 141.33",
+    ]
   })
 }
 
@@ -360,7 +380,8 @@ test "an offer for a sound member brings down its set's other offer, and no more
     expect rows(run).has("S1 N2 2.030 ct unheated accepted")
     expect rows(run).has("O1 N4 1.210 ct unheated declined: takes away a sound stone")
     expect rows(run).has("O2 N1 1.240 ct unheated declined: takes away a sound stone")
-    expect run.stdout.ends_with(refund_lines("4,002.24", "1,501.91"))
+    expect ending(run)
+      == ["Refund without the replacements: 4,002.24", "Refund if every stone is kept: 1,501.91"]
   })
 }
 
@@ -369,13 +390,19 @@ test "a set that has only lost its premium can be put right" with scenarios {
     write_file("findings", `{"R1": {"matches_set": false}}`)
     matching = run_with_offers_json(`{"R1": {"id": "N5", "weight": 0.80, "treatment": "heated"}}`)
     expect rows(matching).has("R1 N5 0.800 ct heated accepted")
-    expect matching.stdout.ends_with(refund_lines("77.96", "0.00"))
+    expect ending(matching)
+      == ["Refund without the replacements: 77.96", "Refund if every stone is kept: 0.00"]
 
     rejected = run_with_offers_json(
       `{"R1": {"id": "N5", "weight": 0.80, "treatment": "heated", "matches_set": false}}`
     )
     expect rows(rejected).has("R1 N5 0.800 ct heated declined: the set would not match")
-    expect rejected.stdout.ends_with("Returnable: none" + refund_lines("77.96", "77.96"))
+    expect ending(rejected, paragraphs: 2) == [
+      "Returnable: none",
+      "",
+      "Refund without the replacements: 77.96",
+      "Refund if every stone is kept: 77.96",
+    ]
   })
 }
 
@@ -388,7 +415,8 @@ test "a whole set is exchanged for a heavier pair, but not a lighter one" with s
     heavier = run_with_offers([("O1", offer("N4", 1.30)), ("O2", offer("N1", 1.32))])
     expect rows(heavier).has("O1 ovals 1.210 ct unheated replaced by N4 2,232.17 2,232.17")
     expect rows(heavier).has("O2 ovals 1.240 ct unheated replaced by N1 2,287.51 2,287.51")
-    expect heavier.stdout.ends_with(refund_lines("1,814.02", "0.00"))
+    expect ending(heavier)
+      == ["Refund without the replacements: 1,814.02", "Refund if every stone is kept: 0.00"]
 
     expect rows(run_with_offers([("O2", offer("N1", 1.32))]))
       .has("O2 N1 1.320 ct unheated declined: the set would not match")
@@ -453,21 +481,11 @@ test "offers that are missing, incomplete, repeated or out of range exit with 2"
   })
 }
 
-fn with_lab_fee(fee: Str, scene: fn()) {
-  with_sample(() => {
-    write_file("deal", deal_json.replace(`"grid"`, "\"lab_fee\": {fee}, \"grid\""))
-    scene()
-  })
-}
-
-fn fee_lines(failed: Int, fees: Str, refund: Str) -> Text {
-  "\n\nLaboratory fees ({failed} failed): {fees}\nRefund if every stone is kept: {refund}\n"
-}
-
 test "the fees for the sample's two failed stones change nothing but the refunds" with scenarios {
   with_lab_fee("85", () => {
     expected = sample_statement.utf8_lossy()
-      .replace("\n\nRefund if every stone is kept: 4,002.24\n", fee_lines(2, "170.00", "4,172.24"))
+      .replace("Refund if", "Laboratory fees (2 failed): 170.00\nRefund if")
+      .replace("4,002.24", "4,172.24")
     expect run_command("deal findings") == CommandResult { stdout: expected }
     expect run_command("deal findings --return ovals").stdout
       == expected + "Refund on returning ovals: 7,174.13\n"
@@ -488,31 +506,36 @@ test "the fees are the same after an exchange, and count toward each refund" wit
 
 test "a stone fails just beyond the tolerance, though it isn't returnable" with scenarios {
   with_lab_fee("85", () => {
-    expect run_with_findings(`{"S3": {"weight": 1.38}}`).stdout
-      .ends_with(fee_lines(0, "0.00", "0.00"))
-    expect run_with_findings(`{"S3": {"weight": 1.379}}`).stdout
-      .ends_with("Returnable: none" + fee_lines(1, "85.00", "102.97"))
+    expect ending(run_with_findings(`{"S3": {"weight": 1.38}}`))
+      == ["Laboratory fees (0 failed): 0.00", "Refund if every stone is kept: 0.00"]
+    expect ending(run_with_findings(`{"S3": {"weight": 1.379}}`), paragraphs: 2) == [
+      "Returnable: none",
+      "",
+      "Laboratory fees (1 failed): 85.00",
+      "Refund if every stone is kept: 102.97",
+    ]
   })
 }
 
 test "a better stone doesn't eat up another's fee" with scenarios {
   with_lab_fee("85", () => {
-    expect run_with_findings(`{"S2": {"treatment": "unheated"}, "S3": {"weight": 1.30}}`).stdout
-      .ends_with(fee_lines(1, "85.00", "85.00"))
+    run = run_with_findings(`{"S2": {"treatment": "unheated"}, "S3": {"weight": 1.30}}`)
+    expect ending(run)
+      == ["Laboratory fees (1 failed): 85.00", "Refund if every stone is kept: 85.00"]
   })
 }
 
 test "a rejected member fails, and its partner doesn't" with scenarios {
   with_lab_fee("85", () => {
-    expect run_with_findings(`{"R1": {"matches_set": false}, "R2": {}}`).stdout
-      .ends_with(fee_lines(1, "85.00", "162.96"))
+    expect ending(run_with_findings(`{"R1": {"matches_set": false}, "R2": {}}`))
+      == ["Laboratory fees (1 failed): 85.00", "Refund if every stone is kept: 162.96"]
   })
 }
 
 test "a stone that's both lighter and worse treated fails once" with scenarios {
   with_lab_fee("85", () => {
-    expect run_with_findings(`{"S1": {"weight": 1.96, "treatment": "heated"}}`).stdout
-      .ends_with(fee_lines(1, "85.00", "4,052.59"))
+    expect ending(run_with_findings(`{"S1": {"weight": 1.96, "treatment": "heated"}}`))
+      == ["Laboratory fees (1 failed): 85.00", "Refund if every stone is kept: 4,052.59"]
   })
 }
 
@@ -524,8 +547,10 @@ test "with a fee of 0, the statement is as with none" with scenarios {
 
 test "the fees are given in full when the refund stops at the price" with scenarios {
   with_lab_fee("6000", () => {
-    refund = "15,000.00 (stops at the price, leaving out 1,002.24 of the fees)"
-    expect run_command("deal findings").stdout.ends_with(fee_lines(2, "12,000.00", refund))
+    expect ending(run_command("deal findings")) == [
+      "Laboratory fees (2 failed): 12,000.00",
+      "Refund if every stone is kept: 15,000.00 (stops at the price, leaving out 1,002.24 of the fees)",
+    ]
   })
 }
 
@@ -548,7 +573,7 @@ test "a fee is unreadable wherever a price would be" with scenarios {
 
 // The rows as they're seen from left to right, so a Hebrew or Arabic word is written backward.
 fn rows_seen(run: CommandResult, page: Page) -> List<Text> {
-  run.stdout.lines().map(line => page.lay_out(line).words().list().join(" "))
+  run.stdout.lines().map(line => without_padding(page.lay_out(line)))
 }
 
 test "a Hebrew name that ends in a figure doesn't pass for the refund" with scenarios {
@@ -593,23 +618,6 @@ test "Arabic digits and letters, and a Hebrew id, leave an exchange in order" wi
   })
 }
 
-// Each stone is sold as 1.00 ct unheated. The last is found heated, and so is worth half.
-fn with_small_deal(lab_fee: Price, scene: fn(), ids: [Name] = ["A"]) {
-  agreed = Deal { ..flat_rate_deal(ids.map(id => stone(id, 1))), lab_fee }
-  findings: Findings = Map.of(ids.last_items(1), id => (id, heated()))
-  scenarios.run(main, autostart: false, () => {
-    write_file("deal", json.encode(agreed))
-    write_file("findings", json.encode(findings))
-    scene()
-  })
-}
-
-// The lines after the last blank one.
-fn ending(run: CommandResult) -> List<Text> {
-  paragraph = run.stdout.split_text("\n\n").last() else panic("a split has at least one part")
-  paragraph.lines().map(line => copy line)
-}
-
 test "a return that stops at the price says how much of the fees it leaves out" with scenarios {
   with_small_deal(85, () => {
     expect ending(run_command("deal findings --return A")) == [
@@ -652,10 +660,10 @@ const twins: List<Name> = ["S1", "S1\u{2800}", "Caf\u{e9}", "Cafe\u{301}"]
 
 test "stones whose ids would look the same are told apart" with scenarios {
   with_small_deal(0, ids: twins, () => {
-    printed = run_command("deal findings").stdout
-    expect printed.lines()[1..5].map(line => line.trim().cut(' ').0)
+    run = run_command("deal findings")
+    expect run.stdout.lines()[1..5].map(line => line.trim().cut(' ').0)
       == ["S1", `"S1\u{2800}"`, "Caf\u{e9}", `"Cafe\u{301}"`]
-    expect printed.ends_with("Refund if every stone is kept: 375.00\n")
+    expect ending(run) == ["Refund if every stone is kept: 375.00"]
     expect ending(run_command("deal findings --return Cafe\u{301}")).last()
       == `Refund on returning "Cafe\u{301}": 750.00`
     expect run_command("deal findings --return Caf\u{e9}")
