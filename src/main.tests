@@ -1,12 +1,11 @@
 // Runs the real main on a simulated machine. The helpers come first, and then the tests of the
-// statement and of --return. The command_*.tests files use the same helpers for other subjects.
+// statement and of --return. The command_*.tests files and the tests of names use the helpers too.
 import regrade { Name, Offer, Price }
 import server/scenarios { CommandResult, run_command, write_file }
 import ./draws { drawn_parcels }
 import ./model { expected_outcome }
-import ./samples { flat_rate_deal, heated, offer, stone }
+import ./samples { flat_rate_deal, heated, stone }
 import ./statement_model { expected_statement }
-import ./viewer { Page }
 
 pub const deal_json: [u8] = embed "../sample/deal.json"
 pub const findings_json: [u8] = embed "../sample/findings.json"
@@ -63,7 +62,7 @@ pub fn refusal(exit_code: u8, message: Str) -> CommandResult {
 // For finding a row of a table: the lines, without the padding that lines up the columns.
 pub fn rows(run: CommandResult) -> List<Text> { run.stdout.lines().map(without_padding) }
 
-fn without_padding(line: Str) -> Text { line.words().list().join(" ") }
+pub fn without_padding(line: Str) -> Text { line.words().list().join(" ") }
 
 // For checking the figures: the exact lines of the last paragraph, or of the last few.
 pub fn ending(run: CommandResult, paragraphs: Size = 1) -> List<Text> {
@@ -165,110 +164,5 @@ test "--return adds the refund for sending back singles and whole sets" with sce
       == refusal(1, `"O2" can only go back with its whole set, "ovals"`)
     expect run_command("deal findings --return rounds")
       == refusal(1, `"rounds" isn't a returnable stone or set`)
-  })
-}
-
-test "a stone's id can't forge a line of the statement" with scenarios {
-  with_sample(() => {
-    printed = run_with_deal_changed("S3", `S3\nRefund: 9.99`).stdout
-    expect printed.lines().count(line => line.starts_with("Refund")) == 1
-  })
-}
-
-test "a name can't forge a line from the set, return or refund lines, or a refusal" with scenarios {
-  with_sample(() => {
-    write_file("deal", deal_json.replace("ovals", `ov\nals`).replace("O1", `O\n1`))
-    write_file("findings", findings_json.replace("O1", `O\n1`))
-    printed = run_command("deal findings --return 'ov\nals'").stdout
-    expect printed.lines().size == sample_statement.utf8_lossy().lines().size + 1
-    expect run_command("deal findings --return O2").stderr.lines().size == 1
-  })
-}
-
-test "a stone's id can't pass for the total or the refund" with scenarios {
-  with_sample(() => {
-    with_total = run_with_deal_changed("S3", "Total").stdout
-    expect with_total.lines().count(line => line.starts_with("Total")) == 1
-    with_refund = run_with_deal_changed("S3", "Refund if every stone is kept: 0.00").stdout
-    expect with_refund.lines().count(line => line.starts_with("Refund")) == 1
-  })
-}
-
-test "a stone that stays can't pass for one that's returnable" with scenarios {
-  with_sample(() => {
-    for id in ["S1 ", `S1\u200f`] {
-      printed = run_with_deal_changed("S3", id).stdout
-      expect printed.lines().count(line => line.trim().starts_with("S1 ") and line.contains(" ct "))
-        == 1
-    }
-  })
-}
-
-test "one very long id doesn't make a huge statement" with scenarios {
-  with_sample(() => {
-    printed = run_with_deal_changed("S3", "x".repeat(10_000)).stdout
-    expect 10_000 < printed.size < 10_000 + 2 * sample_statement.size
-  })
-}
-
-// The rows as they're seen from left to right, so a Hebrew or Arabic word is written backward.
-fn rows_seen(run: CommandResult, page: Page) -> List<Text> {
-  run.stdout.lines().map(line => without_padding(page.lay_out(line)))
-}
-
-test "a Hebrew name that ends in a figure doesn't pass for the refund" with scenarios {
-  name = "\u{5d6}\u{5d5}\u{5d2} 900.00"
-  with_sample(() => {
-    write_file("deal", deal_json.replace("ovals", name))
-    seen = rows_seen(run_command("deal findings --return '{name}'"), each(Page.all))
-    expect seen.last() == "Refund on returning 900.00 \u{5d2}\u{5d5}\u{5d6}: 7,004.13"
-    expect seen[4]
-      == "O1 900.00 \u{5d2}\u{5d5}\u{5d6} 1.210 ct unheated as described 2,232.17 1,941.02"
-  })
-}
-
-fn with_hebrew_treatments(file: [u8]) -> List<u8> {
-  file
-    .replace("unheated", `\u05d8\u05d1\u05e2\u05d9`)
-    .replace("heated", `\u05de\u05d7\u05d5\u05de\u05dd`)
-}
-
-test "Hebrew treatments leave the original share before the revised one" with scenarios {
-  with_sample(() => {
-    write_file("deal", with_hebrew_treatments(deal_json))
-    write_file("findings", with_hebrew_treatments(findings_json))
-    seen = rows_seen(run_command("deal findings"), each(Page.all))
-    unheated = "\u{5d9}\u{5e2}\u{5d1}\u{5d8}"
-    expect seen[1] == "S1 2.030 ct {unheated} 1.960 ct {unheated} 5,644.46 3,144.13"
-    expect seen.last() == "Refund if every stone is kept: 4,002.24"
-  })
-}
-
-test "Arabic digits and letters, and a Hebrew id, leave an exchange in order" with scenarios {
-  old_id = "\u{663}\u{664}"
-  with_sample(() => {
-    write_file("deal", deal_json.replace("O2", old_id).replace("ovals", `\u0632\u0648\u062c`))
-    write_file("findings", findings_json.replace("O2", old_id))
-    run = run_with_offers_json(offers_json.replace("O2", old_id).replace("N1", `\u05d0\u05d1`))
-    seen = rows_seen(run, each(Page.all))
-    (set, new_id) = ("\u{62c}\u{648}\u{632}", "\u{5d1}\u{5d0}")
-    expect seen[5] == "{old_id} {set} 1.240 ct unheated replaced by {new_id} 2,287.51 2,287.51"
-    expect seen.has("{old_id} {new_id} 1.230 ct unheated accepted")
-    expect seen.last() == "Refund if every stone is kept: 2,484.45"
-  })
-}
-
-const twins: List<Name> = ["S1", "S1\u{2800}", "Caf\u{e9}", "Cafe\u{301}"]
-
-test "stones whose ids would look the same are told apart" with scenarios {
-  with_small_deal(0, ids: twins, () => {
-    run = run_command("deal findings")
-    expect run.stdout.lines()[1..5].map(line => line.trim().cut(' ').0)
-      == ["S1", `"S1\u{2800}"`, "Caf\u{e9}", `"Cafe\u{301}"`]
-    expect ending(run) == ["Refund if every stone is kept: 375.00"]
-    expect ending(run_command("deal findings --return Cafe\u{301}")).last()
-      == `Refund on returning "Cafe\u{301}": 750.00`
-    expect run_command("deal findings --return Caf\u{e9}")
-      == refusal(1, "\"Caf\u{e9}\" isn't a returnable stone or set")
   })
 }

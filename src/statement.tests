@@ -1,7 +1,18 @@
+import server/scenarios
 import ./draws { drawn_parcels }
+import ./main { run_with_deal_changed, sample_statement, with_sample }
 import ./model { expected_outcome }
+import ./roles { Role, statement_naming }
 import ./samples { sample_deal, settled }
 import ./statement_model { expected_statement }
+
+// The amounts on each refund line, in cents: the refund, and then any in a note.
+fn refund_figures(printed: Str) -> List<List<Int>> {
+  printed.lines().filter(line => line.starts_with("Refund")).map(line => {
+    after_colon = line.cut(':').1 else panic("a refund follows a colon")
+    after_colon.words().filter_map(word => word.replace(",", "").replace(".", "").to_int())
+  })
+}
 
 test "the whole statement is the model's, with and without offers" (seed: u32, choice: u8) {
   for parcel in drawn_parcels(seed, 10) + drawn_parcels(seed, 10, with_offers: true) {
@@ -10,14 +21,6 @@ test "the whole statement is the model's, with and without offers" (seed: u32, c
     expect write(parcel.settled(), Set.of(returned))
       == expected_statement(parcel, outcome, returned)
   }
-}
-
-// The amounts on each refund line, in cents: the refund, and then any in a note.
-fn refund_figures(printed: Str) -> List<List<Int>> {
-  printed.lines().filter(line => line.starts_with("Refund")).map(line => {
-    after_colon = line.cut(':').1 else panic("a refund follows a colon")
-    after_colon.words().filter_map(word => word.replace(",", "").replace(".", "").to_int())
-  })
 }
 
 test "each refund line accounts for every cent of the fees" (seed: u32, choice: u8) {
@@ -48,4 +51,24 @@ test "a set's very long name is written beside its first member only" {
   lines = write(settled([], deal: agreed), Set()).lines()
   expect lines[4].starts_with("  L    {agreed.sets[0].name}  1.000 ct")
   expect lines[5].starts_with("  R    \"    1.000 ct")
+}
+
+// The most is four times, for the treatment: two stones have it, both as described and as counted.
+test "a long name is written a few times at most, however many stones there are" {
+  role = each(Role.all)
+
+  // An accent that combines with the letter before it takes up bytes but no width.
+  tail = each("x", "\u{301}").repeat(1000)
+  sizes = ["A", "A{tail}"].map(name => statement_naming(role, name, partners: 100).size)
+
+  // The first accent would compose with the A, so it's spelled out, and the name is quoted.
+  added = tail.size + if tail.is_ascii() { 0 } else { `"\u{301}"`.size - "\u{301}".size }
+  expect added <= sizes[1] - sizes[0] <= 4 * added
+}
+
+test "one very long id doesn't make a huge statement" with scenarios {
+  with_sample(() => {
+    printed = run_with_deal_changed("S3", "x".repeat(10_000)).stdout
+    expect 10_000 < printed.size < 10_000 + 2 * sample_statement.size
+  })
 }
