@@ -71,6 +71,17 @@ test "only a returnable single or a whole returnable set can go back" {
   expect refund_after(["L"]) fails :part_of_a_set("L", "pair")
 }
 
+test "returns are listed in the deal's order and found by name, however the names sort" {
+  agreed = flat_rate_deal([stone("z", 1), stone("B", 2), stone("a9", 3), stone("a10", 4)])
+  settlement = settled([("z", heated()), ("a9", heated()), ("a10", heated())], deal: agreed)
+  expect settlement.returnable.map(lot => lot.name) == ["z", "a9", "a10"]
+  expect settlement.refund == 1200
+  expect settlement.refund_after_returning(Set.of(["z"])) == 1350
+  expect settlement.refund_after_returning(Set.of(["a9"])) == 1650
+  expect settlement.refund_after_returning(Set.of(["a10"])) == 1800
+  expect settlement.refund_after_returning(Set.of(["B"])) fails :not_returnable("B")
+}
+
 // This runs out of time if pricing one return goes through the whole parcel.
 test "each of 40,000 returns is priced in turn" {
   agreed = flat_rate_deal(List.filled_by(40_000, i => stone("S{i}", 1)), price: 4_000_000)

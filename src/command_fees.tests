@@ -1,9 +1,10 @@
 // What the command prints of the laboratory's fees: which stones fail, where a refund stops at the
 // price, and which fees it refuses.
-import server/scenarios { CommandResult, run_command }
+import server/scenarios { CommandResult, run_command, write_file }
 import ./main {
-  ending, offers_json, refusal, run_with_deal_changed, run_with_findings, run_with_offers,
-  run_with_offers_json, sample_exchange, sample_statement, with_lab_fee, with_small_deal,
+  deal_json, ending, offers_json, refusal, rows, run_with_deal_changed, run_with_findings,
+  run_with_offers, run_with_offers_json, sample_exchange, sample_statement, with_lab_fee,
+  with_sample, with_small_deal,
 }
 import ./samples { offer }
 
@@ -114,6 +115,35 @@ test "each refund leaves out its own part of the fees" with scenarios {
       "Laboratory fees (1 failed): 1,600.00",
       "Refund without the replacements: 3,000.00 (stops at the price, leaving out 100.00 of the fees)",
       "Refund if every stone is kept: 1,600.00",
+    ]
+  })
+}
+
+test "all three refunds can stop at the price" with scenarios {
+  with_lab_fee("7000", () => {
+    expect ending(run_with_offers_json(offers_json, "--return S1")) == [
+      "Laboratory fees (2 failed): 14,000.00",
+      "Refund without the replacements: 15,000.00 (stops at the price, leaving out 3,002.24 of the fees)",
+      "Refund if every stone is kept: 15,000.00 (stops at the price, leaving out 1,484.45 of the fees)",
+      "Refund on returning S1: 15,000.00 (stops at the price, leaving out 4,644.46 of the fees)",
+    ]
+  })
+}
+
+test "a price of 0 leaves out all the fees, and the same stones are returnable" with scenarios {
+  with_sample(() => {
+    write_file("deal", deal_json.replace("15000.00", `0, "lab_fee": 85`))
+    run = run_command("deal findings --return ovals")
+    expect rows(run)[1..=8].all(row => row.ends_with(" 0.00 0.00"))
+    expect ending(run, paragraphs: 2) == [
+      "Returnable:",
+      "  S1  lost more of its value than agreed",
+      "  O1  goes back with its set",
+      "  O2  has a worse treatment than described",
+      "",
+      "Laboratory fees (2 failed): 170.00",
+      "Refund if every stone is kept: 0.00 (stops at the price, leaving out 170.00 of the fees)",
+      "Refund on returning ovals: 0.00 (stops at the price, leaving out 170.00 of the fees)",
     ]
   })
 }

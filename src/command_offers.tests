@@ -2,8 +2,8 @@
 import regrade { Offer }
 import server/scenarios { CommandResult, run_command, write_file }
 import ./main {
-  ending, offers_json, refusal, rows, run_with_offers, run_with_offers_json, sample_exchange,
-  sample_statement, with_sample,
+  ending, findings_json, offers_json, refusal, rows, run_with_offers, run_with_offers_json,
+  sample_exchange, sample_statement, with_sample,
 }
 import ./samples { offer }
 
@@ -176,6 +176,22 @@ test "offers that contradict the deal or each other exit with 1" with scenarios 
       1,
       `with the offered replacements, the value of "S3" is too large to work out exactly`,
     )
+  })
+}
+
+test "faults are reported in the findings first, then in reports, ids and returns" with scenarios {
+  with_sample(() => {
+    glass: List<(Text, Offer)> = [("S1", offer("S3", 2, "glass"))]
+    expect run_with_offers(glass, "--return rounds") == refusal(
+      1,
+      `with the offered replacements, the grid has no prices for "glass", the treatment of "S1"`,
+    )
+    expect run_with_offers([("S1", offer("S3", 2))], "--return rounds")
+      == refusal(1, `the stone offered for "S1" is called "S3", as another stone or a set is`)
+
+    write_file("findings", findings_json.replace(`"S2"`, `"S9": {}, "S2"`))
+    expect run_with_offers(glass, "--return rounds")
+      == refusal(1, `there is a finding for "S9", but no such stone in the parcel`)
   })
 }
 

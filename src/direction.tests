@@ -3,7 +3,8 @@ import random
 import unicode
 import server/scenarios { CommandResult, run_command, write_file }
 import ./main {
-  deal_json, findings_json, offers_json, run_with_offers_json, with_sample, without_padding,
+  deal_json, findings_json, offers_json, run_with_deal_changed, run_with_offers_json, with_sample,
+  without_padding,
 }
 import ./names { shown }
 import ./roles { Role, statement_with, without_invisibles }
@@ -81,6 +82,22 @@ test "direction marks don't count toward the 200 bytes that a column makes room 
   var names: List<Name> = Role.all.map(each => Name(each.name))
   names[Int(Role.set)] = "\u{5d0}".repeat(100)
   expect_layout_as_in_latin(names, :left_to_right)
+}
+
+test "a set's name of 202 bytes gets a bare ditto mark, and one of 200 is repeated" with scenarios {
+  with_sample(() => {
+    too_long = "\u{5d0}".repeat(101)
+    once = run_with_deal_changed("ovals", too_long).stdout.lines()
+    expect once[0].starts_with("Stone  Set     Described")
+    expect once[4].starts_with("  O1   \u{200e}\u{2068}{too_long}\u{2069}\u{200e}  1.210 ct")
+    expect once[5].starts_with(`  O2   "       1.240 ct`)
+
+    longest = "\u{5d0}".repeat(100)
+    twice = run_with_deal_changed("ovals", longest).stdout.lines()
+    expect twice[0].starts_with("Stone  {"Set".pad_end(100)}  Described")
+    expect twice[4].starts_with("  O1   \u{200e}\u{2068}{longest}\u{2069}\u{200e}  1.210 ct")
+    expect twice[5].starts_with("  O2   \u{200e}\u{2068}{longest}\u{2069}\u{200e}  1.240 ct")
+  })
 }
 
 test "a Hebrew name that ends in a figure doesn't pass for the refund" with scenarios {

@@ -96,6 +96,12 @@ test "the largest fee is settled for one failed stone, and refused for two" {
   expect settled([("A", heated()), ("B", weighing(1))], deal: deal) fails :too_large("lab_fee")
 }
 
+test "a revised total that's too large is reported before fees that are" {
+  deal = Deal { ..sample_deal(price: most_money), lab_fee: most_money }
+  findings: List<(Text, Finding)> = [("A", weighing(3)), ("B", weighing(1)), ("C", weighing(4))]
+  expect settled(findings, deal: deal) fails :total_too_large
+}
+
 test "offered stones don't count toward the limit on the fees" {
   offers: List<(Text, Offer)> = [("A", offer("M", 1)), ("B", offer("N", 1))]
   expect settled([], offers, deal_with_fee(most_money)).refund == 0

@@ -166,3 +166,19 @@ test "--return adds the refund for sending back singles and whole sets" with sce
       == refusal(1, `"rounds" isn't a returnable stone or set`)
   })
 }
+
+test "each returned name is given once, in the order first asked for" with scenarios {
+  with_sample(() => {
+    expect ending(run_command("deal findings --return ovals --return S1 --return ovals")).last()
+      == "Refund on returning ovals, S1: 10,164.14"
+  })
+}
+
+test "the first name that can't go back is the one that's refused" with scenarios {
+  with_sample(() => {
+    expect run_command("deal findings --return S1 --return R1 --return O2")
+      == refusal(1, `"R1" isn't a returnable stone or set`)
+    expect run_command("deal findings --return S1 --return O2 --return R1")
+      == refusal(1, `"O2" can only go back with its whole set, "ovals"`)
+  })
+}
