@@ -6,17 +6,19 @@ import ./src/deal { are_told_apart, lots_are_told_apart }
 import ./src/fees { count_differing, count_failures, failures_follow_the_findings, fees_due }
 import ./src/grid
 import ./src/matching
+import ./src/parcel {
+  add_revised_shares, are_for_these_stones, are_on_the_grid, are_revaluations, are_within_limits,
+  have_fair_shares, have_shares, is_member, no_lot_is_named_as_a_member, revalue_all,
+  unchanged_stones_keep_the_total, validate_findings,
+}
 import ./src/problems
 import ./src/replacements {
   are_outcomes, has_an_offer, have_new_ids, is_a_fair_exchange, is_in_place_of, lists_the_offers,
   make_exchanges, offered_ids, outcome_is_fair, validate_new_ids, with_offered_reports,
 }
 import ./src/returns { has_rates, is_returnable, lists_returnable_lots, returnable_lots }
-import ./src/revaluation {
-  can_be_revalued, has_gains_that_fit, has_listed_treatments, most_growth, revalue,
-  total_revised_share,
-}
-import ./src/shares { are_fair_shares, is_worth_something, lot_value, parcel_value, spread_price }
+import ./src/revaluation { total_revised_share, total_share }
+import ./src/shares { spread_price }
 import ./src/stones
 
 // What a caller passes in.
@@ -399,95 +401,6 @@ fn Settlement.refusal_to_take_back(self, name: Str) -> Problem {
   :part_of_a_set(name, set.name)
 }
 
-// A finding that fits no stone was probably meant for one that would then pass as described.
-fn validate_findings(findings: Findings, lots: [Lot]) {
-  proved require are_told_apart(lots)
-
-  claim succeeds == are_for_these_stones(findings, lots)
-
-  var is_member_by_id = Map<Text, Bool>()
-  for i, lot in lots {
-    invariant every done in lots[..i] {
-      every stone in done.stones { is_member_by_id.get(stone.id) == (done.terms is not none) }
-    }
-
-    invariant every id, _ in is_member_by_id {
-      any done in lots[..i] {
-        any stone in done.stones { stone.id == id }
-      }
-    }
-
-    for stone in lot.stones { is_member_by_id[stone.id] = lot.terms is not none }
-  }
-
-  for id, finding in findings {
-    is_in_a_set = is_member_by_id.get(id) else fail Problem.unknown_stone(id)
-    if not is_in_a_set and not finding.matches_set { fail Problem.not_in_a_set(id) }
-  }
-}
-
-fn revalue_all(deal: Deal, findings: Findings, lots: [Lot]) -> List<RevaluedLot> {
-  proved require lots.size > 0 and every lot in lots { lot.stones.size > 0 }
-
-  claim never panics
-  claim if are_on_the_grid(lots, deal, findings) and are_within_limits(lots, deal, findings) {
-    succeeds and fits(total_revised_share(result))
-  }
-
-  claim if succeeds { are_on_the_grid(lots, deal, findings) }
-  claim if succeeds { total_share(result) == deal.price.units }
-  claim if succeeds {
-    every lot in result { lot.has_no_negative_share() }
-  }
-
-  claim if succeeds { have_fair_shares(result, lots, deal) }
-  claim if succeeds { are_revaluations(result, lots, deal, findings) }
-  claim if succeeds {
-    spread_price(deal.price, deal.grid, lots) returns spread and have_shares(result, spread)
-  }
-
-  shares = spread_price(deal.price, deal.grid, lots)
-  spec should_succeed =
-    are_on_the_grid(lots, deal, findings) and are_within_limits(lots, deal, findings)
-  var revalued = List<RevaluedLot>()
-  for i, lot in lots {
-    invariant total_share(revalued) == shares[..i].sum(of_lot => of_lot.sum()).units
-    invariant are_revaluations(revalued, lots[..i], deal, findings)
-    invariant every done in 0..i {
-      revalued[done].stones.map(stone => stone.share) == shares[done]
-    }
-
-    invariant every done in lots[..i] { has_listed_treatments(deal, findings, done) }
-    invariant if should_succeed {
-      total_revised_share(revalued) <= most_growth(deal) * total_share(revalued)
-    }
-
-    prove every of_lot in shares { of_lot.sum() >= 0 }
-    prove shares[i].sum() <= deal.price
-    prove every share in shares[i] { share <= shares[i].sum() }
-    prove if should_succeed { can_be_revalued(deal, findings, lot) }
-    revalued.push(revalue(deal, findings, lot, shares[i]))
-  }
-
-  revalued
-}
-
-fn add_revised_shares(lots: [RevaluedLot]) -> Money {
-  proved require every lot in lots { lot.has_no_negative_share() }
-
-  claim succeeds == fits(total_revised_share(lots))
-  claim if succeeds { result >= 0 and result.units == total_revised_share(lots) }
-
-  var total: Money = 0
-  for lot in lots {
-    for stone in lot.stones {
-      total = total.checked_add(stone.revised_share) else fail Problem.total_too_large
-    }
-  }
-
-  total
-}
-
 fn shares_by_name(lots: [RevaluedLot], returnable: [ReturnableLot]) -> List<LotShares> {
   proved require lots.all_distinct(lot => lot.name)
   proved require every listed in returnable {
@@ -561,66 +474,11 @@ spec fn LotShares.are_of(self, lot: RevaluedLot) -> Bool {
     and @revised.units == lot.revised_cents()
 }
 
-// Each finding is for a stone of the parcel, and only a set's member is found not to match.
-spec fn are_for_these_stones(findings: Findings, lots: [Lot]) -> Bool {
-  every id, finding in findings {
-    any lot in lots {
-      (finding.matches_set or lot.terms is not none) and any stone in lot.stones { stone.id == id }
-    }
-  }
-}
-
-spec fn are_on_the_grid(lots: [Lot], deal: Deal, findings: Findings) -> Bool {
-  every lot in lots {
-    is_worth_something(deal.grid, lot) and has_listed_treatments(deal, findings, lot)
-  }
-}
-
-spec fn are_within_limits(lots: [Lot], deal: Deal, findings: Findings) -> Bool {
-  every lot in lots {
-    fits(lot_value(deal.grid, lot)) and has_gains_that_fit(deal, findings, lot)
-  }
-}
-
-spec fn is_member(lots: [RevaluedLot], id: Text) -> Bool {
-  any lot in lots {
-    lot.standing is not :single and any stone in lot.stones { stone.described.id == id }
-  }
-}
-
-// This is in cents.
-spec fn total_share(lots: [RevaluedLot]) -> Int {
-  lots.sum(lot => lot.stones.sum(stone => stone.share.units))
-}
-
 // The original shares of what's sent back, plus any net loss on the rest, in cents.
 spec fn owed_for_stones(lots: [RevaluedLot], names: Set<Text>) -> Int {
   kept = lots.filter(lot => not names.has(lot.name))
   returned = lots.filter(lot => names.has(lot.name))
   total_share(returned) + max(total_share(kept) - total_revised_share(kept), 0)
-}
-
-// Every original share is in proportion to the grid's value of the stone as it was described.
-spec fn have_fair_shares(revalued: [RevaluedLot], lots: [Lot], deal: Deal) -> Bool {
-  revalued.size == lots.size and every i, lot in lots {
-    shares = revalued[i].stones.map(stone => stone.share)
-    are_fair_shares(shares, lot, deal.price, deal.grid, parcel_value(deal.grid, lots))
-  }
-}
-
-spec fn have_shares(lots: [RevaluedLot], shares: [List<Money>]) -> Bool {
-  lots.size == shares.size
-    and every i, lot in lots { lot.stones.map(stone => stone.share) == shares[i] }
-}
-
-spec fn are_revaluations(
-  revalued: [RevaluedLot],
-  lots: [Lot],
-  deal: Deal,
-  findings: Findings,
-) -> Bool {
-  revalued.size == lots.size
-    and every i, lot in lots { revalued[i].is_revaluation_of(lot, deal, findings) }
 }
 
 spec fn is_left_alone(deal: Deal, lot: RevaluedLot) -> Bool {
@@ -670,14 +528,6 @@ proof fn owed_goes_by_what_is_kept(lots: [RevaluedLot], sent: [Text], names: Set
     == total_share(lots) - min(total_share(kept), total_revised_share(kept))
 }
 
-proof fn unchanged_stones_keep_the_total(lots: [RevaluedLot]) {
-  claim if every lot in lots {
-    every stone in lot.stones { stone.is_unchanged() }
-  } {
-    total_revised_share(lots) == total_share(lots)
-  }
-}
-
 spec fn is_all_or_none(listed: ReturnableLot, set: MatchedSet) -> Bool {
   ids = listed.stones.map(stone => stone.id)
   if any member in set.stones { ids.has(member.id) } {
@@ -701,12 +551,6 @@ proof fn no_set_is_split(
   if revalued.find_where(lot => listed.is_all_of(lot)) is some(at) {
     prove listed.stones.map(stone => stone.id) == lots[at].stones.map(stone => stone.id)
   }
-}
-
-proof fn no_lot_is_named_as_a_member(deal: Deal, findings: Findings, revalued: [RevaluedLot]) {
-  require are_told_apart(deal.lots()), are_revaluations(revalued, deal.lots(), deal, findings)
-
-  claim every lot in revalued { not is_member(revalued, lot.name) }
 }
 
 proof fn same_lots_either_way(

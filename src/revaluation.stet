@@ -147,7 +147,11 @@ pub spec fn RevaluedLot.revised_cents(self) -> Int {
   @stones.sum(stone => stone.revised_share.units)
 }
 
-// This is in cents.
+// These two are in cents.
+pub spec fn total_share(lots: [RevaluedLot]) -> Int {
+  lots.sum(lot => lot.stones.sum(stone => stone.share.units))
+}
+
 pub spec fn total_revised_share(lots: [RevaluedLot]) -> Int {
   lots.sum(lot => lot.stones.sum(stone => stone.revised_share.units))
 }
