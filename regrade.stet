@@ -2,7 +2,7 @@
 pub module
 
 import ./src/amounts { fits }
-import ./src/deal { are_told_apart, lots_are_told_apart }
+import ./src/deal { lots_are_told_apart }
 import ./src/fees { count_differing, count_failures, failures_follow_the_findings, fees_due }
 import ./src/grid
 import ./src/matching
@@ -14,9 +14,13 @@ import ./src/parcel {
 import ./src/problems
 import ./src/replacements {
   are_outcomes, has_an_offer, have_new_ids, is_a_fair_exchange, is_in_place_of, lists_the_offers,
-  make_exchanges, offered_ids, outcome_is_fair, validate_new_ids, with_offered_reports,
+  make_exchanges, offered_ids, outcome_is_fair, same_lots_either_way, same_parcel, validate_new_ids,
+  with_offered_reports,
 }
-import ./src/returns { has_rates, is_returnable, lists_returnable_lots, returnable_lots }
+import ./src/returns {
+  has_rates, is_all_or_none, is_left_alone, is_returnable, lists_returnable_lots,
+  lot_as_described_is_left_alone, no_set_is_split, returnable_lots, revaluations_have_rates,
+}
 import ./src/revaluation { total_revised_share, total_share }
 import ./src/shares { spread_price }
 import ./src/stones
@@ -481,23 +485,6 @@ spec fn owed_for_stones(lots: [RevaluedLot], names: Set<Text>) -> Int {
   total_share(returned) + max(total_share(kept) - total_revised_share(kept), 0)
 }
 
-spec fn is_left_alone(deal: Deal, lot: RevaluedLot) -> Bool {
-  lot.standing is not :broken(_)
-    and not is_returnable(deal, lot)
-    and every stone in lot.stones { stone.is_unchanged() }
-}
-
-proof fn lot_as_described_is_left_alone(
-  deal: Deal,
-  findings: Findings,
-  lot: Lot,
-  revalued: RevaluedLot,
-) {
-  require lot.is_sound(), revalued.is_revaluation_of(lot, deal, findings)
-
-  claim if revalued.is_as_described(deal, findings) { is_left_alone(deal, revalued) }
-}
-
 // The lots that the buyer keeps, if these names are sent back.
 spec fn lots_kept(lots: [RevaluedLot], names: [Text]) -> [RevaluedLot] {
   lots.filter(lot => not names.has(lot.name))
@@ -526,64 +513,6 @@ proof fn owed_goes_by_what_is_kept(lots: [RevaluedLot], sent: [Text], names: Set
   spec kept = lots_kept(lots, sent)
   claim owed_for_stones(lots, names)
     == total_share(lots) - min(total_share(kept), total_revised_share(kept))
-}
-
-spec fn is_all_or_none(listed: ReturnableLot, set: MatchedSet) -> Bool {
-  ids = listed.stones.map(stone => stone.id)
-  if any member in set.stones { ids.has(member.id) } {
-    listed.name == set.name and ids == set.stones.map(member => member.id)
-  }
-}
-
-proof fn no_set_is_split(
-  deal: Deal,
-  findings: Findings,
-  revalued: [RevaluedLot],
-  listed: ReturnableLot,
-  set_at: Int,
-) {
-  require are_told_apart(deal.lots()), are_revaluations(revalued, deal.lots(), deal, findings)
-  require 0 <= set_at < deal.sets.size, any lot in revalued { listed.is_all_of(lot) }
-
-  claim is_all_or_none(listed, deal.sets[set_at])
-
-  lots = deal.lots()
-  if revalued.find_where(lot => listed.is_all_of(lot)) is some(at) {
-    prove listed.stones.map(stone => stone.id) == lots[at].stones.map(stone => stone.id)
-  }
-}
-
-proof fn same_lots_either_way(
-  deal: Deal,
-  findings: Findings,
-  reports: Findings,
-  found: [RevaluedLot],
-  tried: [RevaluedLot],
-) {
-  require are_revaluations(found, deal.lots(), deal, findings),
-    are_revaluations(tried, deal.lots(), deal, reports)
-  require every i, lot in found {
-    lot.stones.map(stone => stone.share) == tried[i].stones.map(stone => stone.share)
-  }
-
-  claim every i, lot in found { is_in_place_of(tried[i], lot) }
-}
-
-proof fn revaluations_have_rates(deal: Deal, findings: Findings, revalued: [RevaluedLot]) {
-  require are_revaluations(revalued, deal.lots(), deal, findings)
-  require are_on_the_grid(deal.lots(), deal, findings)
-
-  claim every lot in revalued { has_rates(deal, lot) }
-}
-
-proof fn same_parcel(lots: [RevaluedLot], others: [RevaluedLot]) {
-  require lots.size == others.size, every i, lot in lots { is_in_place_of(lot, others[i]) }
-
-  claim total_share(lots) == total_share(others)
-  claim if others.all_distinct(lot => lot.name) { lots.all_distinct(lot => lot.name) }
-  claim every id: Text {
-    if is_member(lots, id) { is_member(others, id) }
-  }
 }
 
 // The fee changes no share, no verdict on an offer and no right of return.

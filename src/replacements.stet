@@ -2,9 +2,10 @@
 import json { Json }
 import ./amounts { Weight }
 import ./deal { Deal, Lot }
+import ./parcel { are_revaluations, is_member }
 import ./problems { OfferProblem }
 import ./returns { as_returnable, has_rates, is_returnable }
-import ./revaluation { RevaluedLot, RevaluedStone, total_revised_share }
+import ./revaluation { RevaluedLot, RevaluedStone, total_revised_share, total_share }
 import ./stones { Finding, Findings, Name }
 
 // A new stone, as the laboratory reports it.
@@ -330,4 +331,30 @@ pub proof fn outcome_is_fair(
 
   claim is_in_place_of(lot, found) and lot.has_no_negative_share() and has_rates(deal, lot)
   claim lot == found or is_a_fair_exchange(lot, deal, findings)
+}
+
+pub proof fn same_lots_either_way(
+  deal: Deal,
+  findings: Findings,
+  reports: Findings,
+  found: [RevaluedLot],
+  tried: [RevaluedLot],
+) {
+  require are_revaluations(found, deal.lots(), deal, findings),
+    are_revaluations(tried, deal.lots(), deal, reports)
+  require every i, lot in found {
+    lot.stones.map(stone => stone.share) == tried[i].stones.map(stone => stone.share)
+  }
+
+  claim every i, lot in found { is_in_place_of(tried[i], lot) }
+}
+
+pub proof fn same_parcel(lots: [RevaluedLot], others: [RevaluedLot]) {
+  require lots.size == others.size, every i, lot in lots { is_in_place_of(lot, others[i]) }
+
+  claim total_share(lots) == total_share(others)
+  claim if others.all_distinct(lot => lot.name) { lots.all_distinct(lot => lot.name) }
+  claim every id: Text {
+    if is_member(lots, id) { is_member(others, id) }
+  }
 }

@@ -1,9 +1,10 @@
 // Decides which stones the buyer may send back.
 import ./amounts { Money }
-import ./deal { Deal }
+import ./deal { Deal, Lot, MatchedSet, are_told_apart }
 import ./grid { listed_rate, rate }
+import ./parcel { are_on_the_grid, are_revaluations }
 import ./revaluation { RevaluedLot, RevaluedStone }
-import ./stones { Stone }
+import ./stones { Findings, Stone }
 
 pub table Ground  | message: Str {
   worse_treatment | "has a worse treatment than described"
@@ -117,4 +118,53 @@ pub spec fn has_worse_treatment(deal: Deal, stone: RevaluedStone) -> Bool {
 spec fn has_lost_too_much(deal: Deal, stone: RevaluedStone) -> Bool {
   least_kept = stone.described_value.units * (100_00 - deal.max_loss_percent.units)
   stone.regraded_value.units * 100_00 < least_kept
+}
+
+pub spec fn is_left_alone(deal: Deal, lot: RevaluedLot) -> Bool {
+  lot.standing is not :broken(_)
+    and not is_returnable(deal, lot)
+    and every stone in lot.stones { stone.is_unchanged() }
+}
+
+pub spec fn is_all_or_none(listed: ReturnableLot, set: MatchedSet) -> Bool {
+  ids = listed.stones.map(stone => stone.id)
+  if any member in set.stones { ids.has(member.id) } {
+    listed.name == set.name and ids == set.stones.map(member => member.id)
+  }
+}
+
+pub proof fn lot_as_described_is_left_alone(
+  deal: Deal,
+  findings: Findings,
+  lot: Lot,
+  revalued: RevaluedLot,
+) {
+  require lot.is_sound(), revalued.is_revaluation_of(lot, deal, findings)
+
+  claim if revalued.is_as_described(deal, findings) { is_left_alone(deal, revalued) }
+}
+
+pub proof fn no_set_is_split(
+  deal: Deal,
+  findings: Findings,
+  revalued: [RevaluedLot],
+  listed: ReturnableLot,
+  set_at: Int,
+) {
+  require are_told_apart(deal.lots()), are_revaluations(revalued, deal.lots(), deal, findings)
+  require 0 <= set_at < deal.sets.size, any lot in revalued { listed.is_all_of(lot) }
+
+  claim is_all_or_none(listed, deal.sets[set_at])
+
+  lots = deal.lots()
+  if revalued.find_where(lot => listed.is_all_of(lot)) is some(at) {
+    prove listed.stones.map(stone => stone.id) == lots[at].stones.map(stone => stone.id)
+  }
+}
+
+pub proof fn revaluations_have_rates(deal: Deal, findings: Findings, revalued: [RevaluedLot]) {
+  require are_revaluations(revalued, deal.lots(), deal, findings)
+  require are_on_the_grid(deal.lots(), deal, findings)
+
+  claim every lot in revalued { has_rates(deal, lot) }
 }
