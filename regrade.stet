@@ -3,7 +3,10 @@ pub module
 
 import ./src/amounts { fits }
 import ./src/deal { lots_are_told_apart }
-import ./src/fees { count_differing, count_failures, failures_follow_the_findings, fees_due }
+import ./src/fees {
+  Refund, count_differing, count_failures, count_marked, failures_follow_the_findings, fees_due,
+  refund_with_fees,
+}
 import ./src/grid
 import ./src/matching
 import ./src/parcel {
@@ -182,36 +185,22 @@ pub fn settle(deal: Deal, findings: Findings) -> Settlement fails Problem {
 
   proof no_lot_is_named_as_a_member(deal, findings, revalued)
 
-  revised_total = add_revised_shares(revalued)
-  returnable = returnable_lots(deal, revalued)
+  proof revaluations_have_rates(deal, findings, revalued)
+  proof failures_follow_the_findings(deal, findings, lots, revalued)
+  settled = settlement_of(deal, revalued)
 
   // Nor does the claim that it has nothing to return need a long search with this.
-  prove if every lot in revalued { not is_returnable(deal, lot) } { returnable.is_empty() }
-  prove every at, set in deal.sets {
-    every listed in returnable { is_all_or_none(listed, set) }
-  } by {
-    no_set_is_split(deal, findings, revalued, listed, at)
+  prove if every lot in settled.lots { not is_returnable(deal, lot) } {
+    settled.returnable.is_empty()
   }
 
-  proof failures_follow_the_findings(deal, findings, lots, revalued)
-  lab_fees = fees_due(deal, revalued)
-  loss = net_loss(deal.price, revised_total)
-  refund = lab_fees.added_to(loss, deal.price)
-  fees_left_out = lab_fees.left_out_of(loss, deal.price)
-  returnable_shares = shares_by_name(revalued, returnable)
-  Settlement {
-    price: deal.price,
-    lots: revalued,
-    revised_total,
-    fees: lab_fees,
-    refund,
-    fees_left_out,
-    returnable,
-    replacements: [],
-    refund_without_replacements: refund,
-    fees_left_out_without_replacements: fees_left_out,
-    returnable_shares,
+  prove every at, set in deal.sets {
+    every listed in settled.returnable { is_all_or_none(listed, set) }
+  } by {
+    no_set_is_split(deal, findings, settled.lots, listed, at)
   }
+
+  settled
 }
 
 // Settles the parcel as it is after the exchanges that are accepted. Declining isn't a failure.
@@ -300,21 +289,63 @@ pub fn settle_with_offers(deal: Deal, findings: Findings, offers: Offers) -> Set
   proof same_parcel(lots, found.lots)
 
   prove total_revised_share(lots) <= found.revised_total.units + tried.revised_total.units
+  settlement_of(deal, lots, without_offers: found, replacements: judged)
+}
+
+// Works out all that follows from the revalued lots. If there were offers, the lots are those after
+// the exchanges, and the fees are carried over from the settlement without them.
+fn settlement_of(
+  deal: Deal,
+  take lots: List<RevaluedLot>,
+  without_offers: read Settlement? = none,
+  take replacements: List<Replacement> = [],
+) -> Settlement {
+  proved require total_share(lots) == deal.price.units and lots.all_distinct(lot => lot.name)
+  proved require every lot in lots {
+    lot.has_no_negative_share() and has_rates(deal, lot) and not is_member(lots, lot.name)
+  }
+
+  spec failures = count_marked(deal, old lots)
+  claim never panics
+  claim succeeds
+    == (fits(total_revised_share(old lots))
+      and (without_offers is not none or fits(deal.lab_fee.units * failures)))
+  claim if succeeds {
+    result.price == deal.price
+      and identical(result.lots, old lots)
+      and identical(result.replacements, old replacements)
+      and lists_returnable_lots(result.returnable, deal, result.lots)
+  }
+
+  claim if succeeds and without_offers is none {
+    result.fees.are_for(failures, deal)
+      and result.refund_without_replacements == result.refund
+      and result.fees_left_out_without_replacements == result.fees_left_out
+  }
+
+  claim if succeeds and without_offers is some(before) {
+    result.fees == before.fees
+      and result.refund_without_replacements == before.refund
+      and result.fees_left_out_without_replacements == before.fees_left_out
+  }
+
+  // If both are too large, the refusal is for the total and not for the fees.
   revised_total = add_revised_shares(lots)
-  loss = net_loss(deal.price, revised_total)
+  lab_fees = without_offers?.fees else fees_due(deal, lots)
+  refund = refund_with_fees(net_loss(deal.price, revised_total), lab_fees, deal.price)
   returnable = returnable_lots(deal, lots)
   returnable_shares = shares_by_name(lots, returnable)
   Settlement {
     price: deal.price,
     lots,
     revised_total,
-    fees: found.fees,
-    refund: found.fees.added_to(loss, deal.price),
-    fees_left_out: found.fees.left_out_of(loss, deal.price),
+    fees: lab_fees,
+    refund: refund.amount,
+    fees_left_out: refund.fees_left_out,
     returnable,
-    replacements: judged,
-    refund_without_replacements: found.refund,
-    fees_left_out_without_replacements: found.fees_left_out,
+    replacements,
+    refund_without_replacements: without_offers?.refund else refund.amount,
+    fees_left_out_without_replacements: without_offers?.fees_left_out else refund.fees_left_out,
     returnable_shares,
   }
 }
@@ -352,7 +383,7 @@ pub fn Settlement.refund_after_returning(self, names: Set<Text>) -> Money fails 
   // Returning stones never costs the buyer, and never brings back more than was paid.
   claim if succeeds { @refund <= result <= @price }
 
-  @fees.added_to(@refund_before_fees(names), @price)
+  @refund_on_returning(names).amount
 }
 
 // Returns what `refund_after_returning` loses by stopping at the price.
@@ -370,9 +401,15 @@ pub fn Settlement.fees_left_out_after_returning(self, names: Set<Text>) -> Money
     0 <= result <= @fees.total and (result == 0 or refund == @price)
   }
 
-  @fees.left_out_of(@refund_before_fees(names), @price)
+  @refund_on_returning(names).fees_left_out
 }
 
+fn Settlement.refund_on_returning(self, names: Set<Text>) -> Refund {
+  refund_with_fees(@refund_before_fees(names), @fees, @price)
+}
+
+// The original shares of what's sent back, plus any net loss on the rest. The rest's totals are
+// found by taking each returned lot off the parcel's, so no other lot is visited.
 fn Settlement.refund_before_fees(self, names: Set<Text>) -> Money {
   claim never panics
   claim succeeds == every name in names { @returnable.any(lot => lot.name == name) }
@@ -398,7 +435,8 @@ fn Settlement.refund_before_fees(self, names: Set<Text>) -> Money {
 
   proof kept_is_part_of_the_parcel(@lots, sent)
   proof owed_goes_by_what_is_kept(@lots, sent, names)
-  @price - min(kept_share, kept_revised_share)
+  returned_share = @price - kept_share
+  returned_share + net_loss(kept_share, kept_revised_share)
 }
 
 fn Settlement.refusal_to_take_back(self, name: Str) -> Problem {

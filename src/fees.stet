@@ -9,6 +9,9 @@ import ./stones { Finding, Findings, Stone }
 
 pub data LabFees { per_stone: Price, failed_stones: Int, total: Price }
 
+// What the seller pays, fees included, and the part of the fees that the price left no room for.
+pub data Refund { amount: Money, fees_left_out: Money }
+
 // The lots have to be as they were found, before any exchange.
 pub fn fees_due(deal: Deal, found: [RevaluedLot]) -> LabFees {
   spec failures = count_marked(deal, found)
@@ -39,6 +42,14 @@ fn has_failed(deal: Deal, stone: RevaluedStone) -> Bool {
   stone.regraded.weight < stone.described.weight
     or stone.is_rejected
     or is_worse_treated(deal, stone)
+}
+
+// Every refund is made here, from what's owed for the stones. The two methods that it pairs are
+// public, as LabFees is.
+pub fn refund_with_fees(owed: Money, fees: LabFees, price: Price) -> Refund {
+  proved require 0 <= owed <= price
+
+  Refund { amount: fees.added_to(owed, price), fees_left_out: fees.left_out_of(owed, price) }
 }
 
 // Even with the fees, the buyer never gets back more than the price.
