@@ -1,18 +1,18 @@
-// The library: settles a deal against the laboratory's findings.
+// The library: settles a deal against the laboratory's findings. Everything in this file is
+// public. The types come first, and then the functions, each with the claims that are proved of it.
 pub module
+
+part settlement
 
 import ./src/amounts { fits }
 import ./src/deal { lots_are_told_apart }
-import ./src/fees {
-  Refund, count_differing, count_failures, count_marked, failures_follow_the_findings, fees_due,
-  refund_with_fees,
-}
+import ./src/fees { count_differing, count_failures, failures_follow_the_findings }
 import ./src/grid
 import ./src/matching
 import ./src/parcel {
-  add_revised_shares, are_for_these_stones, are_on_the_grid, are_revaluations, are_within_limits,
-  have_fair_shares, have_shares, is_member, no_lot_is_named_as_a_member, revalue_all,
-  unchanged_stones_keep_the_total, validate_findings,
+  are_for_these_stones, are_on_the_grid, are_revaluations, are_within_limits, have_fair_shares,
+  have_shares, is_member, no_lot_is_named_as_a_member, revalue_all, unchanged_stones_keep_the_total,
+  validate_findings,
 }
 import ./src/problems
 import ./src/replacements {
@@ -20,13 +20,10 @@ import ./src/replacements {
   make_exchanges, offered_ids, outcome_is_fair, same_lots_either_way, same_parcel, validate_new_ids,
   with_offered_reports,
 }
-import ./src/return_prices {
-  LotShares, are_returnable_shares, kept_is_part_of_the_parcel, look_up, lots_kept,
-  one_more_goes_back, owed_for_stones, owed_goes_by_what_is_kept, shares_by_name,
-}
+import ./src/return_prices { LotShares, are_returnable_shares, owed_for_stones }
 import ./src/returns {
   has_rates, is_all_or_none, is_left_alone, is_returnable, lists_returnable_lots,
-  lot_as_described_is_left_alone, no_set_is_split, returnable_lots, revaluations_have_rates,
+  lot_as_described_is_left_alone, no_set_is_split, revaluations_have_rates,
 }
 import ./src/revaluation { total_revised_share, total_share }
 import ./src/shares { spread_price }
@@ -74,6 +71,7 @@ pub type Percentage = amounts.Percentage
 pub type Percent = amounts.Percent
 pub type LossPercent = deal.LossPercent
 
+// What the findings come to: each stone's shares, the refund, and what the buyer may send back.
 pub type Settlement {
   pub readonly price: Price,
   pub readonly lots: List<RevaluedLot>,  // These are in the order of `Deal.lots`.
@@ -115,6 +113,8 @@ pub type Settlement {
 // Callers can only compare a record that has a private field if it says this.
 pub Settlement is Equal
 
+// Spreads the price over the stones, revalues them by the findings, and works out the refund and
+// the returns. It fails if it refuses the deal or a finding.
 pub fn settle(deal: Deal, findings: Findings) -> Settlement fails Problem {
   // What's valid is settled, unless it's too large to work out, and nothing else is.
   spec is_valid = deal.is_valid()
@@ -292,71 +292,6 @@ pub fn settle_with_offers(deal: Deal, findings: Findings, offers: Offers) -> Set
   settlement_of(deal, lots, without_offers: found, replacements: judged)
 }
 
-// Works out all that follows from the revalued lots. If there were offers, the lots are those after
-// the exchanges, and the fees are carried over from the settlement without them.
-fn settlement_of(
-  deal: Deal,
-  take lots: List<RevaluedLot>,
-  without_offers: read Settlement? = none,
-  take replacements: List<Replacement> = [],
-) -> Settlement {
-  proved require total_share(lots) == deal.price.units and lots.all_distinct(lot => lot.name)
-  proved require every lot in lots {
-    lot.has_no_negative_share() and has_rates(deal, lot) and not is_member(lots, lot.name)
-  }
-
-  spec failures = count_marked(deal, old lots)
-  claim never panics
-  claim succeeds
-    == (fits(total_revised_share(old lots))
-      and (without_offers is not none or fits(deal.lab_fee.units * failures)))
-  claim if succeeds {
-    result.price == deal.price
-      and identical(result.lots, old lots)
-      and identical(result.replacements, old replacements)
-      and lists_returnable_lots(result.returnable, deal, result.lots)
-  }
-
-  claim if succeeds and without_offers is none {
-    result.fees.are_for(failures, deal)
-      and result.refund_without_replacements == result.refund
-      and result.fees_left_out_without_replacements == result.fees_left_out
-  }
-
-  claim if succeeds and without_offers is some(before) {
-    result.fees == before.fees
-      and result.refund_without_replacements == before.refund
-      and result.fees_left_out_without_replacements == before.fees_left_out
-  }
-
-  // If both are too large, the refusal is for the total and not for the fees.
-  revised_total = add_revised_shares(lots)
-  lab_fees = without_offers?.fees else fees_due(deal, lots)
-  refund = refund_with_fees(net_loss(deal.price, revised_total), lab_fees, deal.price)
-  returnable = returnable_lots(deal, lots)
-  returnable_shares = shares_by_name(lots, returnable)
-  Settlement {
-    price: deal.price,
-    lots,
-    revised_total,
-    fees: lab_fees,
-    refund: refund.amount,
-    fees_left_out: refund.fees_left_out,
-    returnable,
-    replacements,
-    refund_without_replacements: without_offers?.refund else refund.amount,
-    fees_left_out_without_replacements: without_offers?.fees_left_out else refund.fees_left_out,
-    returnable_shares,
-  }
-}
-
-// Gains offset losses, but never the fees, and the agreed price is the most that the buyer pays.
-fn net_loss(price: Price, revised_total: Money) -> Money {
-  proved require revised_total >= 0
-
-  max(price - revised_total, 0)
-}
-
 // Returns all that the seller owes if the buyer sends back these singles and sets. They are
 // refunded their original shares, and what's kept is settled as a smaller parcel would be. The fees
 // are the same whatever goes back.
@@ -402,47 +337,6 @@ pub fn Settlement.fees_left_out_after_returning(self, names: Set<Text>) -> Money
   }
 
   @refund_on_returning(names).fees_left_out
-}
-
-fn Settlement.refund_on_returning(self, names: Set<Text>) -> Refund {
-  refund_with_fees(@refund_before_fees(names), @fees, @price)
-}
-
-// The original shares of what's sent back, plus any net loss on the rest. The rest's totals are
-// found by taking each returned lot off the parcel's, so no other lot is visited.
-fn Settlement.refund_before_fees(self, names: Set<Text>) -> Money {
-  claim never panics
-  claim succeeds == every name in names { @returnable.any(lot => lot.name == name) }
-  claim if succeeds { result.units == owed_for_stones(@lots, names) }
-  claim if succeeds { max(@price - @revised_total, 0) <= result <= @price }
-
-  var kept_share: Money = @price, kept_revised_share = @revised_total
-  spec var sent: [Text] = []
-  for name in names {
-    invariant every each: Text { sent.has(each) == (names.has(each) and not _rest.has(each)) }
-    invariant kept_share.units == total_share(lots_kept(@lots, sent))
-    invariant kept_revised_share.units == total_revised_share(lots_kept(@lots, sent))
-
-    prove @returnable_shares.any(one => one.name == name)
-      == @returnable.any(lot => lot.name == name)
-    returned = look_up(@returnable_shares, name) else fail @refusal_to_take_back(name)
-    proof one_more_goes_back(@lots, sent, returned)
-    spec sent = sent + [name]
-    proof kept_is_part_of_the_parcel(@lots, sent)
-    kept_share -= returned.original
-    kept_revised_share -= returned.revised
-  }
-
-  proof kept_is_part_of_the_parcel(@lots, sent)
-  proof owed_goes_by_what_is_kept(@lots, sent, names)
-  returned_share = @price - kept_share
-  returned_share + net_loss(kept_share, kept_revised_share)
-}
-
-fn Settlement.refusal_to_take_back(self, name: Str) -> Problem {
-  set = @returnable.first_where(lot => lot.stones.any(stone => stone.id == name))
-    else return :not_returnable(name)
-  :part_of_a_set(name, set.name)
 }
 
 // The fee changes no share, no verdict on an offer and no right of return.
