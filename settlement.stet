@@ -2,7 +2,7 @@
 // the Settlement's private field.
 part of regrade
 
-import ./src/fees { Refund, count_marked, fees_due, refund_with_fees }
+import ./src/fees { Refund, count_shown_failures, fees_due, refund_with_fees }
 import ./src/parcel { add_revised_shares }
 import ./src/return_prices {
   kept_is_part_of_the_parcel, look_up, lots_kept, one_more_goes_back, owed_goes_by_what_is_kept,
@@ -23,7 +23,7 @@ fn settlement_of(
     lot.has_no_negative_share() and has_rates(deal, lot) and not is_member(lots, lot.name)
   }
 
-  spec failures = count_marked(deal, old lots)
+  spec failures = count_shown_failures(deal, old lots)
   claim never panics
   claim succeeds
     == (fits(total_revised_share(old lots))

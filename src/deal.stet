@@ -27,7 +27,8 @@ pub type Members = List<Stone> where it.size >= 2, "must have at least two stone
 // A single stone or a whole set: the stones that stay or go back together.
 pub data Lot { name: Name, stones: List<Stone>, premium: Percent, terms: Terms? }
 
-// Only a set has a premium, and it meets its terms as the seller describes it.
+// True of a valid lot: only a set has a premium, and it meets its terms as the seller describes it.
+// It says nothing about the findings. Callers can use it in their own claims.
 pub spec fn Lot.is_sound(self) -> Bool {
   if @terms is some(terms) { terms.are_met_by(@stones) } else { @premium == 0 }
 }

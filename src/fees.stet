@@ -1,4 +1,11 @@
 // Works out the laboratory's fees that the seller bears, and what they add to a refund.
+//
+// Three functions say whether a stone fails, and each checks the one before it. They're kept apart
+// so that one slip can't change the code and its claims together.
+// - `has_failed` is the code that runs, on a revalued stone.
+// - `shows_a_failure` is the rule for a revalued stone, which `fees_due` is proved to follow.
+// - `fails_its_test` is the rule for the laboratory's own finding, which `settle` promises.
+// `failures_follow_the_findings` proves that the last two count the same number of stones.
 import ./amounts { Money, Price, fits }
 import ./deal { Deal, Lot }
 import ./grid { listed_rate }
@@ -14,7 +21,7 @@ pub data Refund { amount: Money, fees_left_out: Money }
 
 // The lots have to be as they were found, before any exchange.
 pub fn fees_due(deal: Deal, found: [RevaluedLot]) -> LabFees {
-  spec failures = count_marked(deal, found)
+  spec failures = count_shown_failures(deal, found)
   claim never panics
   claim if every lot in found { has_rates(deal, lot) } {
     succeeds == fits(deal.lab_fee.units * failures)
@@ -22,13 +29,16 @@ pub fn fees_due(deal: Deal, found: [RevaluedLot]) -> LabFees {
 
   claim if succeeds { result.are_for(failures, deal) }
 
+  // Only the list's size is used. The prover knows that a size can't overflow, but couldn't show
+  // that of a counter over lists within a list.
   var failed = List<Str>()
   for i, lot in found {
-    invariant failed.size == count_marked(deal, found[..i])
+    invariant failed.size == count_shown_failures(deal, found[..i])
 
     for j, stone in lot.stones {
       invariant failed.size
-        == count_marked(deal, found[..i]) + lot.stones[..j].count(done => is_marked(deal, done))
+        == count_shown_failures(deal, found[..i])
+          + lot.stones[..j].count(done => shows_a_failure(deal, done))
 
       if has_failed(deal, stone) { failed.push(stone.described.id) }
     }
@@ -78,6 +88,7 @@ pub spec fn LabFees.are_for(self, failures: Int, deal: Deal) -> Bool {
     and @total.units == deal.lab_fee.units * failures
 }
 
+// How many stones fail, going by the findings alone.
 pub spec fn count_failures(lots: [Lot], deal: Deal, findings: Findings) -> Int {
   lots.sum(lot => lot.stones.count(stone => fails_its_test(stone, deal, findings)))
 }
@@ -101,11 +112,12 @@ pub spec fn count_differing(lots: [Lot], deal: Deal, findings: Findings) -> Int 
   })
 }
 
-pub spec fn count_marked(deal: Deal, found: [RevaluedLot]) -> Int {
-  found.sum(lot => lot.stones.count(stone => is_marked(deal, stone)))
+// How many of the revalued stones show a failure.
+pub spec fn count_shown_failures(deal: Deal, found: [RevaluedLot]) -> Int {
+  found.sum(lot => lot.stones.count(stone => shows_a_failure(deal, stone)))
 }
 
-spec fn is_marked(deal: Deal, stone: RevaluedStone) -> Bool {
+spec fn shows_a_failure(deal: Deal, stone: RevaluedStone) -> Bool {
   stone.regraded.weight < stone.described.weight
     or stone.is_rejected
     or has_worse_treatment(deal, stone)
@@ -120,7 +132,9 @@ pub proof fn failures_follow_the_findings(
   require found.size == lots.size
   require every i, lot in lots { found[i].is_revaluation_of(lot, deal, findings) }
 
-  claim count_marked(deal, found) == count_failures(lots, deal, findings)
+  claim count_shown_failures(deal, found) == count_failures(lots, deal, findings)
   claim 0 <= count_failures(lots, deal, findings) <= count_differing(lots, deal, findings)
-  claim if found.all(lot => lot.is_as_described(deal, findings)) { count_marked(deal, found) == 0 }
+  claim if found.all(lot => lot.is_as_described(deal, findings)) {
+    count_shown_failures(deal, found) == 0
+  }
 }

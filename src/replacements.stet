@@ -146,7 +146,7 @@ fn judge(deal: Deal, offers: Offers, found: RevaluedLot, tried: RevaluedLot) -> 
     return :declined(:nothing_to_put_right)
   }
 
-  if found.stones.any(stone => offers.has(stone.described.id) and is_sound(stone)) {
+  if found.stones.any(stone => offers.has(stone.described.id) and has_nothing_against_it(stone)) {
     return :declined(:takes_a_sound_stone)
   }
 
@@ -155,7 +155,10 @@ fn judge(deal: Deal, offers: Offers, found: RevaluedLot, tried: RevaluedLot) -> 
   :accepted
 }
 
-fn is_sound(stone: RevaluedStone) -> Bool { not stone.is_tested or stone.is_confirmed() }
+// This is what the statement calls a sound stone.
+fn has_nothing_against_it(stone: RevaluedStone) -> Bool {
+  not stone.is_tested or stone.is_confirmed()
+}
 
 fn replacements_in(lot: RevaluedLot, offers: Offers, verdict: Verdict) -> List<Replacement> {
   claim every listed in result { listed.verdict == verdict and listed.is_for(lot, offers) }
@@ -167,7 +170,7 @@ fn replacements_in(lot: RevaluedLot, offers: Offers, verdict: Verdict) -> List<R
   })
 }
 
-// Marks the new stones, and stops each one's revised share at the original, so that a bigger stone
+// Records each new stone's id, and stops its revised share at the original, so that a bigger stone
 // can't wipe out other losses.
 fn exchanged(tried: RevaluedLot, offers: Offers) -> RevaluedLot {
   claim is_exchange_of(result, tried, offers)
@@ -240,8 +243,8 @@ spec fn due_verdict(deal: Deal, offers: Offers, found: RevaluedLot, tried: Reval
   }
 }
 
-// The lot is as it was tried, except that each new stone is marked, and stops at its original
-// share.
+// The lot is as it was tried, except that each new stone has its id in `replaced_by`, and stops at
+// its original share.
 spec fn is_exchange_of(lot: RevaluedLot, tried: RevaluedLot, offers: Offers) -> Bool {
   lot.name == tried.name
     and lot.standing == tried.standing
