@@ -43,9 +43,11 @@ fn uncomposed_places(name: Str) -> Set<Int> {
 
   for grapheme in graphemes(name) {
     (written, composed) = (grapheme.char_list(), nfc(grapheme).char_list())
-    start = shared_start(written, composed)
-    end = written.size - shared_start(written.reversed(), composed.reversed())
-    for i in start..end {
+
+    // Composing may leave characters alone at either end. The ones in between are what it changes.
+    unchanged_at_start = shared_start(written, composed)
+    unchanged_at_end = shared_start(written.reversed(), composed.reversed())
+    for i in unchanged_at_start..written.size - unchanged_at_end {
       // The letter that bears the accents stays readable, unless it stands for another.
       if i > 0 or not is_composed("{written[0]}") { places.add(offset + i) }
     }

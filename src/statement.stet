@@ -23,10 +23,10 @@ pub fn write(settled: Settlement, returned: Set<Text>) -> Text {
     + return_line(settled, returned)
 }
 
+// Unlike the other sections, this one is left out if it's empty.
 fn replacements_section(settled: Settlement) -> Text {
   if settled.replacements.is_empty() { return "" }
-  rows = settled.replacements.map(replacement_row)
-  "\nReplacements:\n{columns(rows, [:left, :left, :left, :left])}"
+  section("Replacements", settled.replacements.map(replacement_row))
 }
 
 fn fees_line(fees: LabFees) -> Text {
@@ -117,7 +117,8 @@ fn returnable_rows(lot: ReturnableLot) -> List<List<Text>> {
 }
 
 fn section(title: Str, rows: [List<Text>]) -> Text {
-  if rows.is_empty() { "\n{title}: none\n" } else { "\n{title}:\n{columns(rows, [:left, :left])}" }
+  if rows.is_empty() { return "\n{title}: none\n" }
+  "\n{title}:\n{columns(rows, List.filled(rows[0].size, Align.left))}"
 }
 
 fn columns(rows: [List<Text>], alignments: [Align]) -> Text {
@@ -141,6 +142,8 @@ fn columns(rows: [List<Text>], alignments: [Align]) -> Text {
   text
 }
 
+// Direction marks don't count. The first test is only for speed: it spares nearly every cell the
+// search for them.
 fn is_very_long(cell: Str) -> Bool {
   cell.size > longest_ordinary_cell and size_without_marks(cell) > longest_ordinary_cell
 }
