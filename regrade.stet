@@ -180,7 +180,7 @@ pub fn settle(deal: Deal, findings: Findings) -> Settlement fails Problem {
     lot_as_described_is_left_alone(deal, findings, lots[i], revalued[i])
   }
 
-  // Without this, the claim that such a parcel has no refund takes a long search.
+  // Without this, the claim that a parcel as described has no refund takes a long search.
   proof unchanged_stones_keep_the_total(revalued)
 
   proof no_lot_is_named_as_a_member(deal, findings, revalued)
@@ -189,7 +189,7 @@ pub fn settle(deal: Deal, findings: Findings) -> Settlement fails Problem {
   proof failures_follow_the_findings(deal, findings, lots, revalued)
   settled = settlement_of(deal, revalued)
 
-  // Nor does the claim that it has nothing to return need a long search with this.
+  // Without this, the claim that a parcel as described has nothing to return takes a long search.
   prove if every lot in settled.lots { not is_returnable(deal, lot) } {
     settled.returnable.is_empty()
   }
