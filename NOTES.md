@@ -29,8 +29,9 @@ SPEC.md and README.md give the rest.
   that rounding cut most, and on a tie to the earliest, with singles before sets.
 - Half a cent of a revised share is rounded to the even cent.
 - A stone may be *found* worthless, by a rate of 0.
-- Only the grid's ratios matter, so a grid in dong or rupiah can be quoted in thousands to stay within
-  the limits on size.
+- A lot that the grid values above about 9.2 billion is always refused, and so is a stone that's found
+  to be worth that much. So are revised shares, or fees, that add up to more than about 92 quadrillion.
+  Only the grid's ratios matter, so a grid in dong or rupiah can be quoted in thousands.
 
 ### Sets and returns
 - A set that breaks in several ways is given the first of these reasons: the laboratory's verdict,

@@ -1,38 +1,92 @@
 # Gem Parcel Regraded
 
-A library, with a small command, that adjusts the one price paid for a parcel of gems once the
-laboratory has reported. The buyer gets a refund figure and a list of returnable stones.
+Dealers often buy a parcel of gems for one price, and send the stones to a laboratory afterward. If
+some turn out to be lighter than described, treated differently or no longer a matched set, the price
+has to be adjusted. This library, written in Stet, works out the buyer's refund and lists the stones
+that may be sent back. It comes with a small command that prints those as a statement.
 
-1. The price is spread over the stones by their value on the parties' grid, as described.
-2. A stone that turns out different has its share scaled by the change in that value.
-3. A set that no longer meets its matching terms loses its premium, on every member.
-4. The refund is the price less the revised shares, and is never below 0.
-5. A stone is returnable if it has a treatment that the grid prices lower, or has lost more than
-   the agreed percentage of its value. If it's in a set, the whole set is returnable.
-6. The seller may offer other stones in exchange. If they put a single or a set right, they take the
-   old stones' places, and all of the above goes by the parcel after the exchange.
-7. If the deal gives the laboratory's fee, each refund also has that fee for every stone that failed
-   its test. No refund goes above the price.
+## Run it
 
-## The command
+The command reads two JSON files: the deal that the parties agreed, and the laboratory's findings.
+To try it on the samples, run this in the project's folder:
 
     stet build
     tmp/main sample/deal.json sample/findings.json
+
+The second command prints:
+
+    Stone  Set     Described          Counted                Share    Revised
+      S1           2.030 ct unheated  1.960 ct unheated   5,644.46   3,144.13
+      S2           2.000 ct heated    as described        2,780.52   2,780.52
+      S3           1.400 ct heated    not tested          1,197.76   1,197.76
+      O1   ovals   1.210 ct unheated  as described        2,232.17   1,941.02
+      O2   ovals   1.240 ct unheated  1.240 ct heated     2,287.51   1,060.87
+      R1   rounds  0.800 ct heated    as described          423.50     423.50
+      R2   rounds  0.820 ct heated    0.850 ct heated       434.08     449.96
+    Total                                                15,000.00  10,997.76
+
+    Sets:
+      ovals   loses its premium: a member doesn't have the required treatment
+      rounds  keeps its premium
+
+    Returnable:
+      S1  lost more of its value than agreed
+      O1  goes back with its set
+      O2  has a worse treatment than described
+
+    Refund if every stone is kept: 4,002.24
+
+S1 was sold as 2.03 ct and found at 1.96 ct, just below a jump in the price per carat. O2 was found
+to be heated, so the pair `ovals` no longer matches. To see the whole refund for sending both back,
+name them:
+
     tmp/main sample/deal.json sample/findings.json --return S1 --return ovals
 
-The first run prints [sample/statement.txt](sample/statement.txt). The second adds the whole refund
-for sending back the stone S1 and the set `ovals`: their original shares, plus any net loss on the
-rest. The exit code is 1 if the deal, a finding, an offer or a return is refused, 2 if a file or the
-command line can't be read, and 3 if the output was lost. A closed pipe, as with `| head`, ends it
+That prints the same statement with one more line:
+
+    Refund on returning S1, ovals: 10,164.14
+
+The exit code is 1 if the deal, a finding, an offer or a return is refused, 2 if a file or the command
+line can't be read, and 3 if the output was lost. A closed pipe, as with `| head`, ends the command
 quietly with 141.
 
-Weights are in carats, with up to three places. Money and percentages have up to two. Each stone's
-revised share is rounded to the cent, and that can move a refund by up to half a cent a stone.
+## How a parcel is settled
 
-Names may be in any script. A Hebrew or Arabic one is printed between invisible direction marks, so
-that it moves nothing beside it. One that has an invisible character, or isn't in Unicode's composed
-form (NFC), is quoted with the difference spelled out, as in `"Cafe\u{301}"`. `--return` takes the
-name itself, without the marks or the quotes.
+A few words have a set meaning here.
+
+- The *grid* is the parties' price list. For each treatment, it gives a price per carat that jumps at
+  certain weights.
+- A *set* is two or more stones that are sold as matching, with a *premium* on top of the grid's
+  prices. Its *terms* say how alike they have to be. Any other stone is a *single*.
+- A *lot* is a single or a whole set.
+- A *share* is the part of the parcel's price that was paid for one stone.
+- The *weight that counts* is the described one if the laboratory's is within the agreed tolerance of
+  it, and otherwise the laboratory's. Pricing, matching and returns all go by it.
+
+These are the rules.
+
+1. The price is spread over the stones in proportion to their values on the grid as described,
+   premiums included. That gives each its original share.
+2. A set keeps its premium exactly while its members meet the terms and the laboratory rejects none.
+   Otherwise every member loses it.
+3. Each share is scaled by the change in the stone's value on the grid, to the nearest cent. That
+   gives its revised share.
+4. The refund is the price less the revised shares, so gains offset losses. It's never below 0. Any
+   [fees](#the-laboratorys-fee) are added to this refund and to the one in rule 6.
+5. A lot is returnable if one of its stones has a treatment that the grid prices below the described
+   one, or has lost more than the agreed percentage of its value.
+6. The buyer may send back any returnable lots, by name, but never a set's member alone. The refund is
+   then their original shares, plus any net loss on the rest.
+
+Rounding each revised share can move a refund by up to half a cent a stone.
+
+The weight that counts can give a different answer from the laboratory's own. With a tolerance of
+0.02 ct, a stone sold as 2.00 ct and found at 1.98 ct is still priced as 2.00 ct. A pair sold as
+1.00 ct each and found at 1.02 and 1.04 counts as 1.00 and 1.04, so it's 0.04 ct apart.
+
+## The files
+
+Weights are in carats, with up to three decimal places. Money and percentages have up to two.
 
 | [The deal](sample/deal.json) | |
 |-|-|
@@ -48,7 +102,37 @@ name itself, without the marks or the quotes.
 [The findings](sample/findings.json) are keyed by stone id. Each may have a `weight`, a `treatment`,
 and `"matches_set": false`. Whatever is left out, even a whole stone, stands as described.
 
+### What's refused
+
+A deal is refused unless all of these hold:
+
+- It has a stone, and no two stones or sets share a name.
+- As described, each set meets its terms, and the grid lists each stone's treatment and values the
+  stone above 0.
+- Each finding is for a stone of the parcel, gives no treatment that the grid lacks, and doesn't say
+  that a single fails to match a set.
+
+It may also be refused as too large to work out exactly, but only beyond these limits:
+
+- The grid values no lot as described, and no stone as found, above about 9.2 billion. Both values
+  include the set's premium.
+- The price, times the most that any stone's value is multiplied by (rounded up to a whole number),
+  is no more than about 92 quadrillion. So is the total of the fees.
+
+### Names
+
+Names may be in any script. **The statement** prints a Hebrew or Arabic name between invisible
+direction marks, so that it moves nothing beside it. It quotes a name that has an invisible character,
+or isn't in Unicode's composed form (NFC), and spells the difference out, as in `"Cafe\u{301}"`.
+`--return` takes the name itself, without the marks or the quotes.
+
+**A refusal** doesn't treat names that way. It only escapes control characters, such as a line break,
+so two spellings of Café look alike there.
+
 ## An exchange
+
+The seller may offer other stones in exchange. If they put a lot right, they take the old stones'
+places, and rules 4 to 6 go by the parcel after the exchange.
 
 [The offers](sample/offers.json) are keyed by the id of the stone to be replaced. Each gives the new
 stone's `id`, and the laboratory's `weight` and `treatment` for it, and may add `"matches_set": false`.
@@ -90,8 +174,9 @@ accepted unless one of these applies, and the first that does is the reason give
 | `the set would not match` | With them, the set wouldn't keep its premium |
 | `would be returnable` | With them, the single or the set would be returnable |
 
-Declining isn't a failure. An offer is refused, with exit code 1, if it's for no stone of the parcel,
-if its new id is taken, or if its report would be refused as a finding.
+Declining isn't a failure. The offers are refused, with exit code 1, if one is for no stone of the
+parcel, if a stone, a set or another offer has its new id, or if their reports would be refused as
+findings in a deal with no fee. The findings have to be acceptable without them too.
 
 ## The laboratory's fee
 
@@ -158,86 +243,44 @@ What each refund leaves out is in `fees_left_out`, `fees_left_out_without_replac
 
 ## What's proved
 
-The proofs start at the `Deal`, findings and offers that `settle` or `settle_with_offers` is given,
-and stop at the `Settlement` that it returns and that settlement's `refund_after_returning` and
-`fees_left_out_after_returning`. None of the four ever panics, short of running out of memory.
+Stet proves the following for every input to `settle` and `settle_with_offers`, and for a settlement's
+`refund_after_returning` and `fees_left_out_after_returning`. The claims are in
+[regrade.stet](regrade.stet). They cover the library's answers, and not how the command prints them.
 
-They take for granted what the types require: weights above 0, no negative amount, a greatest loss of
-100% at most, no blank name, bands that rise from 0 carats, and two or more stones in a set. The
+**The rules above are followed.**
+
+| Section | What's proved of it |
+|-|-|
+| [How a parcel is settled](#how-a-parcel-is-settled) | All six rules hold, and the returnable list has exactly the lots of rule 5. The original shares add up exactly to the price, and none is negative. A lot's is less than one cent from its exact part of the price, and a member's less than two. |
+| [What's refused](#whats-refused) | A deal that breaks a condition is refused, and any other is settled if it's within the limits. |
+| [An exchange](#an-exchange) | Offers are refused, judged and revalued as it says, and each is listed once, in the stones' order. They have one more limit: they may be refused if the revised totals with no offer and with every offer's report add up to more than about 92 quadrillion. |
+| [The laboratory's fee](#the-laboratorys-fee) | The number of failed stones, the fees, each refund and the amount that it leaves out are exact. |
+
+**These guarantees hold as well.**
+
+- A refund is never below 0 or above the price, and sending stones back never lowers it.
+- A lot whose only differences are within the tolerance keeps its shares and isn't returnable. A parcel
+  of such lots has no refund.
+- A stone that's untested or as described keeps its share, unless its own set loses a premium. It never
+  costs the seller a fee, and no exchange takes it away.
+- A set is never listed or sent back in part, and a name stands for just one lot.
+- No false reason is given for a broken set or a returnable stone. A stone is recorded as tested,
+  rejected or confirmed exactly if its report says so.
+- No offer changes a description, an original share or the members of a set. A lot with no accepted
+  offer is exactly as it is without offers.
+- The refund without the replacements is the one that `settle` gives. With no offers at all, so is the
+  whole settlement.
+- The fee changes no share, no verdict on an offer and no right of return.
+- None of the four functions panics, short of running out of memory.
+
+The proofs take for granted what the types require: weights above 0, no negative amount, a greatest
+loss of 100% at most, no blank name, bands that rise from 0 carats, and two or more stones in a set. The
 command checks those as it reads a file. **A library caller has to check them itself:** building a
 value that breaks one, such as a `Finding` with a weight of 0, panics and gives no `Problem`.
 
-Below, a *lot* is a single stone or a whole set. The *weight that counts* is the described one if the
-laboratory's is within the tolerance of it, and otherwise the laboratory's.
-
-**Which deals are settled.** A deal is refused unless all of these hold:
-
-- It has a stone, and no two stones or sets share a name.
-- As described, each set meets its terms, and the grid values each stone above 0.
-- Each finding is for a stone of the parcel, gives no treatment that the grid lacks, and doesn't say
-  that a single fails to match a set.
-
-If they do hold, it's settled, provided that it's within these limits:
-
-- The grid values no lot as described, and no stone as found, above about 9.2 billion. Both values
-  include the set's premium.
-- The price, times the most that any stone's value is multiplied by (rounded up to a whole number),
-  is no more than about 92 quadrillion. So is the total of the fees.
-
-Beyond them, a deal may be refused as too large, but what follows holds for any that isn't.
-
-**Every settlement without offers.**
-
-- The stones' original shares add up exactly to the parcel price, and none is negative.
-- They're in proportion to the grid's values as described, premiums included. A single or a whole
-  set is less than one cent from its exact part of the price, and a set's member less than two.
-- Pricing, matching and returns all go by the weights that count. A lot whose only differences are
-  within the tolerance keeps its shares and isn't returnable, and a parcel of such lots has no refund.
-- Each stone's marks are true to its report: tested if it has one, rejected if that says it doesn't
-  match its set, and confirmed if that shows no difference beyond the tolerance.
-- A stone that's as described keeps its share, unless its own set loses a premium.
-- A set keeps its premium exactly while its members meet the terms and the laboratory rejects none.
-  The reason given for a broken set is true. Both go by the weights that count, so the laboratory's
-  own weights could give the opposite answer.
-- Each revised share is the original one scaled by the change in the stone's value on the grid, to
-  the nearest cent. The refund is the parcel's net loss, if any, plus the fees, as far as the price.
-- The returnable list has exactly the lots in which a stone has a worse treatment or has lost more
-  than the agreed percentage. Each is listed whole, under its own name, with a true ground for
-  each stone.
-- A return is accepted exactly if every name in it is on that list. A name stands for one whole
-  single or set, and naming a set's member is refused. The buyer gets the original shares of what
-  goes back, plus any net loss on the rest, plus the fees, as far as the price.
-- The refund is from 0 to the price. Sending stones back never lowers it, or takes it above the price.
-
-**With offers.**
-
-- Offers are refused unless the deal and findings would be settled without them, no new id is a
-  stone's, a set's or another offer's, and their reports would be accepted as findings if there
-  were no fee.
-- Otherwise they're settled, within one more limit: the revised total with no offer, plus the revised
-  total with every offer's report, is no more than about 92 quadrillion.
-- The refund without the replacements is the one that `settle` gives. With no offers, so is the whole
-  settlement.
-- Each offer is listed once, in the stones' order, with the verdict that the table under "An exchange"
-  gives its lot.
-- No offer changes a description, an original share or the members of a set.
-- A single or a set with no offer, or whose offers are declined, is exactly as it is without offers.
-- One whose offers are accepted is as `settle` revalues it with the new reports in place of the old,
-  except that each new stone is marked, and its revised share stops at the original share.
-- An accepted exchange leaves a lot that isn't returnable and, if it's a set, keeps its premium. It
-  never takes away a stone that's untested or as described.
-- The rules above on the refund, the returnable list and returns hold for the parcel after the exchanges.
-
-**The fee.**
-
-- The number of failed stones is exactly the number whose own findings show one of the three
-  failures, and the fees are that many times `lab_fee`. No offer changes either figure.
-- A stone that's untested or as described never costs the seller a fee.
-- For each of the three refunds, the amount left out is exactly what the fees would take it above the
-  price by. Printing that amount is only tested.
-- Two settlements that differ only in the fee have the same shares, verdicts and rights of return.
-
 ## What's only tested
+
+These things are tested, and not proved:
 
 - Who gets the odd cents, and which way half a cent is rounded.
 - Which reason is given for a set that breaks in several ways.
@@ -248,14 +291,17 @@ Beyond them, a deal may be refused as too large, but what follows holds for any 
 - All of the command: reading the files, printing the statement, the exit codes, and that it doesn't
   panic.
 
-Whole settlements, returns and printed statements are compared with a slow model (src/model.tests
+The tests compare whole settlements, returns and printed statements with a slow model (src/model.tests
 and src/statement_model.tests) on generated parcels, with and without offers and a fee. Those have up
 to four treatments, several price jumps, rates of 0, weights in thousandths and percentages in
 hundredths, but only ordinary names.
-Awkward and very long names are tried in each place that the statement prints one (src/names.tests).
-So are right-to-left names, through a simplified model of Unicode's bidirectional rules
-(src/viewer.tests), and every letter or mark that has another spelling is tried by itself. Two tests price
-each return of a large parcel in turn. One script settles a parcel of 200,000 stones, also with an offer and
-a fee for each, and another uses the library from a separate project.
 
-NOTES.md has the choices made where the specification is silent.
+Other tests put awkward, very long and right-to-left names in each place that the statement prints one.
+They use a simplified model of Unicode's bidirectional rules (src/viewer.tests), and they try every
+letter or mark that has another spelling.
+
+Two tests price each return of a large parcel in turn. One script settles a parcel of 200,000 stones,
+also with an offer and a fee for each, and another uses the library from a separate project.
+
+To run all the checks, use `stet prove --thorough` and `stet test --thorough --scripts`.
+[NOTES.md](NOTES.md) has the rules that must always hold, and the finer ones that aren't given here.
